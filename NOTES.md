@@ -1,0 +1,16 @@
+# Notes
+
+## Open questions
+SPEC.md leaves these open. Each has the answer that the package gives today.
+- **How long is a period "still open"?** For as long as activity can be reported for it, so through the allowance too. A streak is never shown as broken while a late report could still save it. The price is that the numbers can be revised when an open period closes short, so there's also a confirmed record that never goes down.
+- **Does meeting the quota in a rest period count?** Yes, it adds to the streak like any other period.
+- **What happens to skips when a streak breaks?** They stay in hand for the next streak, since they weren't spent. Progress toward the next skip starts again.
+- **Does a skipped period add to the streak?** No. A streak counts only the periods whose quota was met.
+
+## Rules that must always hold
+1. A period that's still open never breaks my streak.
+2. Resting never costs me a skip or my streak.
+3. My skips are spent only when they cover the whole gap. If they can't, I keep them all.
+4. Reporting late, within the allowance, gives me the same result as reporting on time.
+5. My confirmed record never goes down.
+6. A call that's refused changes nothing.
