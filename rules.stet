@@ -1,0 +1,36 @@
+// The settings of a goal, and which periods it asks for activity in.
+
+pub type Positive = Int where it >= 1
+pub type NonNegative = Int where it >= 0
+
+// A work period has to meet the quota. A rest period may, but doesn't have to.
+pub type PeriodKind = work | rest
+
+pub data Rules {
+  // The total amount that a period needs.
+  quota: Positive = 1,
+
+  // Repeats in both directions, with its first item at period 0. If it's empty, there's no rest.
+  pattern: List<PeriodKind> = [],
+}
+
+pub fn Rules.is_rest(self, period: Int) -> Bool {
+  not @pattern.is_empty() and @pattern[period.floor_mod(@pattern.size)] is :rest
+}
+
+// Counts the work periods in from..to, in a time that doesn't depend on how far apart they are.
+// Two periods can be further apart than an Int holds.
+internal fn Rules.work_between(self, from: Int, to: Int) -> i128 {
+  @work_before(to) - @work_before(from)
+}
+
+// Counts the work periods from 0 up to this one. The count is negative for a period before 0.
+fn Rules.work_before(self, period: Int) -> i128 {
+  if @pattern.is_empty() { return period }
+
+  cycles = period.floor_div(@pattern.size)
+  position = period.floor_mod(@pattern.size)
+  i128(cycles) * count_work(@pattern) + count_work(@pattern[..position])
+}
+
+fn count_work(kinds: [PeriodKind]) -> Size { kinds.count(kind => kind is :work) }
