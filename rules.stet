@@ -12,6 +12,12 @@ pub data Rules {
 
   // Repeats in both directions, with its first item at period 0. If it's empty, there's no rest.
   pattern: List<PeriodKind> = [],
+
+  // A skip is earned whenever the streak reaches a multiple of this. With none, no skip is earned.
+  skip_every: Positive? = none,
+
+  // A skip that's earned with this many in hand is forfeited.
+  max_skips: NonNegative = Int.max_value(),
 }
 
 pub fn Rules.is_rest(self, period: Int) -> Bool {

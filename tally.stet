@@ -1,0 +1,36 @@
+// How a streak, its record and its skips change as periods are met or missed.
+
+import ./rules { NonNegative, Rules }
+
+internal data Tally {
+  streak: NonNegative = 0,
+  longest: NonNegative = 0,
+  skips: NonNegative = 0,
+
+  // The work periods missed since the streak last grew. Their skips stay in hand until a met period
+  // ends the gap, because only then is it known that they cover all of it.
+  gap: NonNegative = 0,
+} where streak <= longest and gap <= skips and (streak > 0 or gap == 0)
+
+// Pays for the gap, if there's one, and adds a period to the streak.
+internal fn Tally.after_met(self, rules: Rules) -> Tally {
+  streak = @streak + 1
+  left = @skips - @gap
+  is_earned = rules.skip_every is some(interval) and streak % interval == 0
+  skips = if is_earned and left < rules.max_skips { left + 1 } else { left }
+  Tally { streak, longest: max(@longest, streak), skips, gap: 0 }
+}
+
+// Widens the gap by some work periods, or ends the streak if the skips can't cover them too.
+internal fn Tally.after_missed(self, count: i128) -> Tally {
+  require count >= 0
+
+  if @can_skip(count) {
+    Tally { ..self, gap: @gap + Int(count) }
+  } else {
+    Tally { ..self, streak: 0, gap: 0 }
+  }
+}
+
+// Whether there's a streak, and it would survive this many more misses.
+internal fn Tally.can_skip(self, count: i128) -> Bool { @streak > 0 and count <= @skips - @gap }

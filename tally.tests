@@ -1,0 +1,46 @@
+const earning = Rules { skip_every: 2, max_skips: 3 }
+
+// Plays periods in order, where # is met and . is missed.
+fn play(periods: Str, rules: Rules = earning) -> Tally {
+  var tally = Tally {}
+  for mark in periods.bytes {
+    tally = if mark == '#' { tally.after_met(rules) } else { tally.after_missed(1) }
+  }
+
+  tally
+}
+
+test "a miss with no skip ends the streak, and the record stays" {
+  expect play("###.#", Rules {}) == Tally { streak: 1, longest: 3 }
+}
+
+test "skips are earned at each multiple, up to the most that can be held" {
+  expect play("#").skips == 0
+  expect play("##").skips == 1
+  expect play("#####").skips == 2
+  expect play("##########").skips == 3
+}
+
+test "skips are spent when the gap ends, and skipped periods add nothing" {
+  expect play("####..") == Tally { streak: 4, longest: 4, skips: 2, gap: 2 }
+  expect play("####..#") == Tally { streak: 5, longest: 5, skips: 0 }
+}
+
+test "a gap that's too wide spends nothing, and the next streak has the skips" {
+  expect play("####...") == Tally { streak: 0, longest: 4, skips: 2 }
+  expect play("####...#..#") == Tally { streak: 2, longest: 4, skips: 1 }
+}
+
+test "a skip can't cover the gap before the period that earns it" {
+  expect play("#.#") == Tally { streak: 1, longest: 1 }
+}
+
+test "a skip that's spent makes room for one that the same period earns" {
+  expect play("###.#", Rules { ..earning, max_skips: 1 }).skips == 1
+}
+
+test "misses count the same together as one at a time" (tally: Tally, count: u8) {
+  var singly = tally
+  for _ in 0..count { singly = singly.after_missed(1) }
+  expect tally.after_missed(count) == singly
+}
