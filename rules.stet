@@ -18,6 +18,15 @@ pub data Rules {
 
   // A skip that's earned with this many in hand is forfeited.
   max_skips: NonNegative = Int.max_value(),
+
+  // How many periods late activity may be reported. A period stays open until that has passed.
+  allowance: NonNegative = 0,
+}
+
+// The earliest period that's still open, when the current one is `now`.
+internal fn Rules.first_open(self, now: Int) -> Int {
+  // If the allowance reaches back past the first period that there is, they're all open.
+  now.checked_sub(@allowance) else Int.min_value()
 }
 
 pub fn Rules.is_rest(self, period: Int) -> Bool {

@@ -1,10 +1,142 @@
 // Counts how many periods in a row a goal was met.
+//
+// A period is any Int, such as the number of a day, a week or a build. The current period and those
+// within the allowance are open: they take activity, and can't break a streak. Earlier ones are
+// closed, and only their tally is kept.
 
 pub module
 
 import ./rules as settings
+import ./tally { Tally }
 
 pub type Rules = settings.Rules
 pub type PeriodKind = settings.PeriodKind
 pub type Positive = settings.Positive
 pub type NonNegative = settings.NonNegative
+
+// An amount that was done in a period. The amounts for one period add up.
+pub data Activity { period: Int, amount: Int = 1 }
+
+// The standing so far. It passes over open periods that are short of the quota, so all but
+// `confirmed_longest` can be revised when one of those is met or closes.
+pub data Status {
+  // The met periods in the current streak.
+  current: NonNegative,
+
+  // The longest streak, counting the current one.
+  longest: NonNegative,
+
+  // The longest streak among closed periods. It never goes down, so base awards on this one.
+  confirmed_longest: NonNegative,
+
+  // The skips in hand, including those that the gap is waiting to use.
+  skips: NonNegative,
+
+  // The work periods missed since the streak last grew. The next met period spends a skip on each.
+  gap: NonNegative,
+}
+
+// Why an activity wasn't taken.
+pub type Refusal =
+  | negative_amount(amount: Int)
+  | too_early(period: Int, now: Int)
+  | too_late(period: Int, first_open: Int)
+
+Refusal is Shown {
+  fn text(self) -> Text {
+    match self {
+      :negative_amount(amount) => "the amount {amount} is negative"
+      :too_early(period, now) => "period {period} hasn't begun, as the current period is {now}"
+      :too_late(period, first_open) =>
+        "period {period} is closed, as the allowance reaches back only to {first_open}"
+    }
+  }
+}
+
+// A tracker was asked to go to a period before its current one.
+pub data WentBack { now: Int, to: Int }
+
+WentBack is Shown {
+  fn text(self) -> Text { "can't go back from period {@now} to {@to}" }
+}
+
+// The total for each period that has activity. A total stops at the quota, since more changes
+// nothing, and so it can't overflow.
+type Progress = Map<Int, NonNegative>
+
+// Follows one goal.
+pub type Tracker {
+  pub readonly rules: Rules,
+
+  // The current period.
+  pub readonly now: Int,
+
+  closed: Tally,
+  open: Progress,
+}
+
+// Starts with no activity, in the period `now`.
+pub fn Tracker.new(take rules: Rules, now: Int) -> Tracker {
+  Tracker { rules, now, closed: Tally {}, open: Map() }
+}
+
+// The earliest period that activity can still be recorded for.
+pub fn Tracker.first_open(self) -> Int { @rules.first_open(@now) }
+
+// Adds activity to an open period.
+pub fn Tracker.record(edit self, activity: Activity) fails Refusal {
+  if refusal(activity, @first_open(), @now) is some(reason) { fail reason }
+  add_progress(edit @open, activity, @rules.quota)
+}
+
+// Makes `to` the current period, and closes those that fall out of the allowance.
+pub fn Tracker.advance(edit self, to: Int) fails WentBack {
+  if to < @now { fail WentBack { now: @now, to } }
+
+  first_open = @rules.first_open(to)
+  @closed = close_periods(@rules, @closed, @open, @first_open(), first_open)
+  @open.retain((period, _) => period >= first_open)
+  @now = to
+}
+
+pub fn Tracker.status(self) -> Status {
+  var tally = @closed
+  for _ in 0..@open.count((_, total) => total >= @rules.quota) { tally = tally.after_met(@rules) }
+
+  Status {
+    current: tally.streak,
+    longest: tally.longest,
+    confirmed_longest: @closed.longest,
+    skips: tally.skips,
+    gap: tally.gap,
+  }
+}
+
+fn refusal(activity: Activity, first_open: Int, now: Int) -> Refusal? {
+  if activity.amount < 0 { return :negative_amount(activity.amount) }
+  if activity.period > now { return :too_early(activity.period, now) }
+  if activity.period < first_open { return :too_late(activity.period, first_open) }
+  none
+}
+
+fn add_progress(edit progress: Progress, activity: Activity, quota: Positive) {
+  total = progress.get(activity.period) else 0
+  progress[activity.period] = total + min(activity.amount, quota - total)
+}
+
+// Adds the periods in from..to to a tally. It steps from one met period to the next, so a long
+// silence costs no more than a short one.
+fn close_periods(rules: Rules, before: Tally, progress: Progress, from: Int, to: Int) -> Tally {
+  var tally = before, next = from
+  for period in met_periods(progress, rules.quota, from, to) {
+    tally = tally.after_missed(rules.work_between(next, period)).after_met(rules)
+    next = period + 1
+  }
+
+  tally.after_missed(rules.work_between(next, to))
+}
+
+// The periods in from..to that met the quota, in order.
+fn met_periods(progress: Progress, quota: Positive, from: Int, to: Int) -> List<Int> {
+  progress.keys().filter(period => from <= period < to and progress[period] >= quota).sorted()
+}

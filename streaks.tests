@@ -1,0 +1,98 @@
+// Plays periods from 0, where # meets the quota and . has no activity. The last one is current.
+fn play(periods: Str, rules: Rules = Rules {}) -> Tracker {
+  var tracker = Tracker(rules, now: 0)
+  for period, mark in periods.bytes {
+    tracker.advance(to: period)
+    if mark == '#' { tracker.record(Activity { period, amount: rules.quota }) }
+  }
+
+  tracker
+}
+
+test "amounts add up to the quota within a period, and don't carry over" {
+  var tracker = Tracker(Rules { quota: 10 }, now: 0)
+  tracker.record(Activity { period: 0, amount: 9 })
+  expect tracker.status().current == 0
+  tracker.record(Activity { period: 0, amount: 1 })
+  expect tracker.status().current == 1
+  tracker.record(Activity { period: 0, amount: 50 })
+  tracker.advance(to: 1)
+  tracker.record(Activity { period: 1, amount: 9 })
+  expect tracker.status().current == 1
+}
+
+test "a period breaks the streak only once it has closed" {
+  expect play("##.").status().current == 2
+  expect play("##..").status() is Status { current: 0, longest: 2, .. }
+
+  lenient = Rules { allowance: 2 }
+  expect play("##...", lenient).status().current == 2
+  expect play("##....", lenient).status().current == 0
+}
+
+test "rest spends no skip, and meeting the quota during it counts" {
+  rules = Rules { pattern: [:work, :work, :rest], skip_every: 2 }
+  expect play("##.#", rules).status() is Status { current: 3, skips: 1, gap: 0, .. }
+  expect play("###", rules).status().current == 3
+}
+
+test "a gap runs on across rest" {
+  rules = Rules { pattern: [:work, :work, :work, :rest], skip_every: 1, max_skips: 1 }
+  expect play("##..#", rules).status().current == 3
+  expect play("##...#", rules).status().current == 1
+}
+
+test "a late report saves the streak and the skip" {
+  rules = Rules { skip_every: 2, allowance: 1 }
+  var tracker = play("##.#", rules)
+  tracker.record(Activity { period: 2 })
+  expect tracker.status() == play("####", rules).status()
+  tracker.advance(to: 5)
+  expect tracker.status() is Status { current: 4, skips: 2, gap: 0, .. }
+}
+
+test "a record that hangs on an open period isn't confirmed" {
+  rules = Rules { allowance: 1 }
+  expect play("##.#", rules).status() is Status { current: 3, longest: 3, confirmed_longest: 2, .. }
+  expect play("##.#.", rules).status()
+    is Status { current: 1, longest: 2, confirmed_longest: 2, .. }
+}
+
+test "a refused call says why, and changes nothing" {
+  before = play("####.", Rules { allowance: 1 })
+  var tracker = copy before
+  expect tracker.record(Activity { period: 2 }) fails :too_late(2, 3)
+  expect tracker.record(Activity { period: 5 }) fails :too_early(5, 4)
+  expect tracker.record(Activity { period: 3, amount: -1 }) fails :negative_amount(-1)
+  expect tracker.advance(to: 3) fails WentBack { now: 4, to: 3 }
+  expect tracker == before
+}
+
+test "refusals read as sentences" {
+  expect "{Refusal.negative_amount(-1)}" == "the amount -1 is negative"
+  expect "{Refusal.too_early(5, 4)}" == "period 5 hasn't begun, as the current period is 4"
+  expect "{Refusal.too_late(2, 3)}" == "period 2 is closed, as the allowance reaches back only to 3"
+  expect "{WentBack { now: 4, to: 3 }}" == "can't go back from period 4 to 3"
+}
+
+test "the largest amounts and the longest jump don't overflow" {
+  first = Int.min_value()
+  last = Int.max_value()
+  var tracker = Tracker(Rules { quota: last, allowance: each(0, 1, last) }, now: first)
+  tracker.record(Activity { period: first, amount: last - 1 })
+  tracker.record(Activity { period: first, amount: last })
+  tracker.advance(to: last)
+  expect tracker.status() is Status { current: 0, longest: 1, .. }
+  tracker.record(Activity { period: last, amount: last })
+  expect tracker.status().current == 1
+}
+
+test "a pattern of nothing but rest never breaks a streak" {
+  var tracker = play("#..#", Rules { pattern: [:rest] })
+  tracker.advance(to: Int.max_value())
+  expect tracker.status().current == 2
+}
+
+test "only the open periods are kept" {
+  expect play("#".repeat(1000), Rules { allowance: 2 }).open.size == 3
+}
