@@ -33,6 +33,8 @@ pub fn Rules.is_rest(self, period: Int) -> Bool {
   not @pattern.is_empty() and @pattern[period.floor_mod(@pattern.size)] is :rest
 }
 
+internal fn Rules.has_work(self) -> Bool { @pattern.is_empty() or @pattern.has(:work) }
+
 // Counts the work periods in from..to, in a time that doesn't depend on how far apart they are.
 // Two periods can be further apart than an Int holds.
 internal fn Rules.work_between(self, from: Int, to: Int) -> i128 {

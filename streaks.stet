@@ -34,6 +34,24 @@ pub data Status {
 
   // The work periods missed since the streak last grew. The next met period spends a skip on each.
   gap: NonNegative,
+
+  // What the current period still needs. It's 0 if that's met or is a rest period.
+  needed: NonNegative,
+
+  // This is none if no work period is left, as when the pattern is all rest.
+  next_due: Due?,
+}
+
+// The first work period that's short of the quota and that the streak depends on. It may be an
+// earlier one that's still open, the current one, or one to come.
+pub data Due {
+  period: Int,
+
+  // What the period still needs.
+  amount: Positive,
+
+  // Whether a skip would keep the streak alive if this period closed short.
+  can_skip: Bool,
 }
 
 // Why an activity wasn't taken.
@@ -109,7 +127,37 @@ pub fn Tracker.status(self) -> Status {
     confirmed_longest: @closed.longest,
     skips: tally.skips,
     gap: tally.gap,
+    needed: @shortfall(@now),
+    next_due: @next_due(),
   }
+}
+
+// What an open or future period still needs, which is 0 if it's met or is a rest period. Returns
+// none for a closed one.
+pub fn Tracker.needed_in(self, period: Int) -> NonNegative? {
+  if period < @first_open() { none } else { @shortfall(period) }
+}
+
+fn Tracker.shortfall(self, period: Int) -> NonNegative {
+  if @rules.is_rest(period) { 0 } else { @rules.quota - total_in(@open, period) }
+}
+
+fn Tracker.next_due(self) -> Due? {
+  if not @rules.has_work() { return none }
+
+  var tally = @closed, period = @first_at_stake()
+  loop {
+    amount = @shortfall(period)
+    if amount > 0 { return Due { period, amount, can_skip: tally.can_skip(1) } }
+    if total_in(@open, period) >= @rules.quota { tally = tally.after_met(@rules) }
+    period = try period.checked_add(1)
+  }
+}
+
+// The first open period that's part of the current streak, or `now` if there's no streak.
+fn Tracker.first_at_stake(self) -> Int {
+  if @closed.streak > 0 { return @first_open() }
+  met_periods(@open, @rules.quota, @first_open(), @now).first() else @now
 }
 
 fn refusal(activity: Activity, first_open: Int, now: Int) -> Refusal? {
@@ -119,8 +167,10 @@ fn refusal(activity: Activity, first_open: Int, now: Int) -> Refusal? {
   none
 }
 
+fn total_in(progress: Progress, period: Int) -> NonNegative { progress.get(period) else 0 }
+
 fn add_progress(edit progress: Progress, activity: Activity, quota: Positive) {
-  total = progress.get(activity.period) else 0
+  total = total_in(progress, activity.period)
   progress[activity.period] = total + min(activity.amount, quota - total)
 }
 

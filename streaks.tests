@@ -96,3 +96,35 @@ test "a pattern of nothing but rest never breaks a streak" {
 test "only the open periods are kept" {
   expect play("#".repeat(1000), Rules { allowance: 2 }).open.size == 3
 }
+
+test "what's needed moves on to the next work period once the quota is met" {
+  var tracker = play("#.", Rules { quota: 10, pattern: [:work, :work, :rest] })
+  tracker.record(Activity { period: 1, amount: 4 })
+  expect tracker.status().needed == 6
+  expect tracker.status().next_due == Due { period: 1, amount: 6, can_skip: false }
+  tracker.record(Activity { period: 1, amount: 6 })
+  expect tracker.status().needed == 0
+  expect tracker.status().next_due == Due { period: 3, amount: 10, can_skip: false }
+}
+
+test "an earlier open period is due only if the streak depends on it" {
+  rules = Rules { allowance: 3 }
+  expect play("#.#", rules).status().next_due?.period == 1
+  expect play("..#", rules).status().next_due?.period == 3
+  expect play("...", rules).status().next_due?.period == 2
+}
+
+test "a due period can be skipped only with a skip that's spare by then" {
+  rules = Rules { skip_every: 2 }
+  expect play("##.", rules).status().next_due?.can_skip == true
+  expect play("##..", rules).status().next_due?.can_skip == false
+  expect play("#.#", Rules { ..rules, allowance: 1 }).status().next_due?.can_skip == false
+}
+
+test "nothing is due if no work period is left" {
+  expect play("#.", Rules { pattern: [:rest] }).status().next_due is none
+
+  var tracker = Tracker(Rules {}, now: Int.max_value())
+  tracker.record(Activity { period: tracker.now })
+  expect tracker.status().next_due is none
+}

@@ -1,7 +1,7 @@
 // Compares the package with a slow model, which keeps every activity and reads the whole calendar
 // again for each answer. The model uses the package's data types, and none of its code.
 
-import streaks { Activity, PeriodKind, Rules, Status, Tracker }
+import streaks { Activity, Due, PeriodKind, Rules, Status, Tracker }
 
 // Nothing happens before this period.
 const dawn = -10
@@ -21,30 +21,63 @@ fn Model.is_due(self, period: Int) -> Bool {
   not @is_met(period) and (size == 0 or @rules.pattern[(period % size + size) % size] == :work)
 }
 
-// Measures each gap whole, and only then decides whether the skips cover it.
-fn Model.status(self) -> Status {
-  var current = 0, longest = 0, confirmed_longest = 0, skips = 0, gap = 0
-  for period in dawn..=@now {
-    if @is_due(period) and @is_closed(period) and current > 0 { gap += 1 }
+fn Model.needed_in(self, period: Int) -> Int? {
+  if @is_closed(period) { return none }
+  if @is_due(period) { @rules.quota - @total(period) } else { 0 }
+}
+
+data Count { current: Int, began: Int, longest: Int, skips: Int, gap: Int }
+
+// Reads the calendar as far as `last`. It measures each gap whole, and only then decides whether
+// the skips cover it. With no streak, `began` is the current period.
+fn Model.count(self, last: Int) -> Count {
+  var current = 0, began = @now, longest = 0, skips = 0, gap = 0
+  for period in dawn..=last {
+    if @is_due(period) and @is_closed(period) { gap += 1 }
     if not @is_met(period) { continue }
 
-    if gap <= skips { skips -= gap } else { current = 0 }
+    if current > 0 and gap <= skips {
+      skips -= gap
+      current += 1
+    } else {
+      began = period
+      current = 1
+    }
+
     gap = 0
-    current += 1
+    longest = max(longest, current)
     if @rules.skip_every is some(interval) and current % interval == 0 {
       skips = min(skips + 1, @rules.max_skips)
     }
-
-    longest = max(longest, current)
-    if @is_closed(period) { confirmed_longest = longest }
   }
 
-  if gap > skips {
-    current = 0
-    gap = 0
+  if current > 0 and gap <= skips { return Count { current, began, longest, skips, gap } }
+  Count { current: 0, began: @now, longest, skips, gap: 0 }
+}
+
+fn Model.next_due(self) -> Due? {
+  for period in @count(@now).began..=@now + @rules.pattern.size + 1 {
+    if @needed_in(period) is some(amount) and amount > 0 {
+      // Let the period close short, and see what's left of the streak.
+      later = Model { ..self, now: period + @rules.allowance + 1 }
+      return Due { period, amount, can_skip: later.count(period).current > 0 }
+    }
   }
 
-  Status { current, longest, confirmed_longest, skips, gap }
+  none
+}
+
+fn Model.status(self) -> Status {
+  count = @count(@now)
+  Status {
+    current: count.current,
+    longest: count.longest,
+    confirmed_longest: @count(@now - @rules.allowance - 1).longest,
+    skips: count.skips,
+    gap: count.gap,
+    needed: @needed_in(@now) else panic("the current period is open"),
+    next_due: @next_due(),
+  }
 }
 
 // The numbers are small so that streaks, gaps and limits run into each other.
@@ -73,6 +106,9 @@ type Lateness = Int where -1 <= it <= 4
 type Amount = Int where -1 <= it <= 4
 type Step = record(Lateness, Amount) | advance(Lateness) | keep_up(Few)
 
+// The model's time grows with the cube of this limit.
+type Steps = List<Step> where it.size <= 48
+
 fn record_in_both(edit tracker: Tracker, edit model: Model, activity: Activity) {
   if activity.amount < 0 or activity.period > model.now or model.is_closed(activity.period) {
     expect tracker.record(activity) fails _
@@ -98,9 +134,12 @@ fn advance_both(edit tracker: Tracker, edit model: Model, to: Int) {
 fn expect_agreement(tracker: Tracker, model: Model) {
   expect tracker.now == model.now
   expect tracker.status() == model.status()
+  for period in model.now - 4..=model.now + 2 {
+    expect tracker.needed_in(period) == model.needed_in(period)
+  }
 }
 
-test "a tracker agrees with the model after each call" (small: SmallRules, steps: List<Step>) {
+test "a tracker agrees with the model after each call" (small: SmallRules, steps: Steps) {
   rules = small.rules()
   var tracker = Tracker(rules, now: -5), model = Model { rules, now: -5 }
   for step in steps {
