@@ -98,6 +98,22 @@ pub fn Tracker.new(take rules: Rules, now: Int) -> Tracker {
   Tracker { rules, now, closed: Tally {}, open: Map() }
 }
 
+// Builds a tracker from a log in any order, as if each activity had been reported on time. Nothing
+// in it is too late, so log only what `record` has taken.
+pub fn Tracker.from_history(take rules: Rules, history: [Activity], now: Int) -> Tracker
+    fails Refusal {
+  var progress = Progress()
+  for activity in history {
+    if refusal(activity, Int.min_value(), now) is some(reason) { fail reason }
+    add_progress(edit progress, activity, rules.quota)
+  }
+
+  first_open = rules.first_open(now)
+  closed = close_periods(rules, Tally {}, progress, Int.min_value(), first_open)
+  progress.retain((period, _) => period >= first_open)
+  Tracker { rules, now, closed, open: progress }
+}
+
 // The earliest period that activity can still be recorded for.
 pub fn Tracker.first_open(self) -> Int { @rules.first_open(@now) }
 

@@ -128,3 +128,17 @@ test "nothing is due if no work period is left" {
   tracker.record(Activity { period: tracker.now })
   expect tracker.status().next_due is none
 }
+
+test "a history may be in any order, and older than the allowance" {
+  rules = Rules { quota: 2, skip_every: 2 }
+  history = [3, 0, 1, 3, 1, 2, 0].map(period => Activity { period })
+  expect Tracker.from_history(rules, history, now: 3) == play("##.#", rules)
+  expect Tracker.from_history(rules, [], now: 3) == Tracker(rules, now: 3)
+}
+
+test "a history with future or negative activity is refused" {
+  expect Tracker.from_history(Rules {}, [Activity { period: 4 }], now: 3) fails :too_early(4, 3)
+
+  negative = Activity { period: 0, amount: -2 }
+  expect Tracker.from_history(Rules {}, [negative], now: 3) fails :negative_amount(-2)
+}

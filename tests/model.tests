@@ -159,6 +159,8 @@ test "a tracker agrees with the model after each call" (small: SmallRules, steps
       }
     }
   }
+
+  expect Tracker.from_history(rules, model.log.reversed(), model.now) == tracker
 }
 
 test "every calendar of nine periods agrees with the model, reported as late as allowed" {
