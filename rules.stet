@@ -1,12 +1,14 @@
 // The settings of a goal, and which periods it asks for activity in.
 
+import json { Json }
+
 pub type Positive = Int where it >= 1
 pub type NonNegative = Int where it >= 0
 
 // A work period has to meet the quota. A rest period may, but doesn't have to.
 pub type PeriodKind = work | rest
 
-pub data Rules {
+pub data Rules is Json {
   // The total amount that a period needs.
   quota: Positive = 1,
 
@@ -16,8 +18,8 @@ pub data Rules {
   // A skip is earned whenever the streak reaches a multiple of this. With none, no skip is earned.
   skip_every: Positive? = none,
 
-  // A skip that's earned with this many in hand is forfeited.
-  max_skips: NonNegative = Int.max_value(),
+  // A skip that's earned with this many in hand is forfeited. With none, there's no limit.
+  max_skips: NonNegative? = none,
 
   // How many periods late activity may be reported. A period stays open until that has passed.
   allowance: NonNegative = 0,

@@ -6,6 +6,8 @@
 
 pub module
 
+import bytes { Bytes }
+import json { Json }
 import ./rules as settings
 import ./tally { Tally }
 
@@ -15,11 +17,11 @@ pub type Positive = settings.Positive
 pub type NonNegative = settings.NonNegative
 
 // An amount that was done in a period. The amounts for one period add up.
-pub data Activity { period: Int, amount: Int = 1 }
+pub data Activity is Json, Bytes { period: Int, amount: Int = 1 }
 
 // The standing so far. It passes over open periods that are short of the quota, so all but
 // `confirmed_longest` can be revised when one of those is met or closes.
-pub data Status {
+pub data Status is Json {
   // The met periods in the current streak.
   current: NonNegative,
 
@@ -92,6 +94,11 @@ pub type Tracker {
   closed: Tally,
   open: Progress,
 }
+  claim every period, total in @open {
+    @now - @rules.allowance <= period <= @now and total <= @rules.quota
+  }
+
+pub Tracker is Json, Bytes
 
 // Starts with no activity, in the period `now`.
 pub fn Tracker.new(take rules: Rules, now: Int) -> Tracker {

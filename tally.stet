@@ -17,7 +17,8 @@ internal fn Tally.after_met(self, rules: Rules) -> Tally {
   streak = @streak + 1
   left = @skips - @gap
   is_earned = rules.skip_every is some(interval) and streak % interval == 0
-  skips = if is_earned and left < rules.max_skips { left + 1 } else { left }
+  is_full = rules.max_skips is some(most) and left >= most
+  skips = if is_earned and not is_full { left + 1 } else { left }
   Tally { streak, longest: max(@longest, streak), skips, gap: 0 }
 }
 

@@ -46,9 +46,9 @@ fn Model.count(self, last: Int) -> Count {
 
     gap = 0
     longest = max(longest, current)
-    if @rules.skip_every is some(interval) and current % interval == 0 {
-      skips = min(skips + 1, @rules.max_skips)
-    }
+    if @rules.skip_every is some(interval) and current % interval == 0 { skips += 1 }
+
+    if @rules.max_skips is some(most) { skips = min(skips, most) }
   }
 
   if current > 0 and gap <= skips { return Count { current, began, longest, skips, gap } }
@@ -88,7 +88,7 @@ data SmallRules {
   extra_quota: Few,
   pattern: Pattern,
   skip_every: Few,
-  max_skips: Few,
+  max_skips: Few?,
   allowance: Few,
 }
 

@@ -1,0 +1,41 @@
+import bytes
+import json
+import streaks { Activity, Rules, Tracker }
+
+// Users keep this text, so a change that stops it from being read would lose their streaks.
+const saved = `{"rules":{"quota":5,"pattern":["work","work","rest"],"skip_every":2,"allowance":1},`
+  + `"now":5,"closed":{"streak":2,"longest":2,"skips":1,"gap":1},"open":[[4,3]]}`
+
+fn sample() -> Tracker {
+  rules = Rules { quota: 5, pattern: [:work, :work, :rest], skip_every: 2, allowance: 1 }
+  history = [(0, 5), (1, 5), (4, 3)].map(((period, amount)) => Activity { period, amount })
+  Tracker.from_history(rules, history, now: 5)
+}
+
+test "a saved tracker carries on where it left off" {
+  expect json.encode(sample()) == saved
+
+  var tracker = json.decode<Tracker>(saved)
+  tracker.record(Activity { period: 4, amount: 2 })
+  expect tracker.status().current == 3 and tracker.status().skips == 0
+}
+
+test "any tracker reads back the same" (rules: Rules, history: List<Activity>, now: Int) {
+  valid = history.filter(activity => activity.amount >= 0 and activity.period <= now)
+  tracker = Tracker.from_history(rules, valid, now)
+  expect json.decode<Tracker>(json.encode(tracker)) == tracker
+  expect bytes.try_decode<Tracker>(bytes.encode(tracker)) == tracker
+}
+
+test "a saved tracker that contradicts itself is refused" {
+  (good, bad) = each(
+    (`"quota":5`, `"quota":0`),
+    (`"gap":1`, `"gap":2`),
+    (`"longest":2`, `"longest":1`),
+    ("[4,3]", "[3,3]"),
+    ("[4,3]", "[6,3]"),
+    ("[4,3]", "[4,6]"),
+  )
+
+  expect json.decode<Tracker>(saved.replace(good, bad)) fails json.Error { .. }
+}
