@@ -1,6 +1,7 @@
 // The settings of a goal, and which periods it asks for activity in.
 
 import json { Json }
+import ./definition { rests_in, work_count }
 
 pub type Positive = Int where it >= 1
 pub type NonNegative = Int where it >= 0
@@ -27,11 +28,15 @@ pub data Rules is Json {
 
 // The earliest period that's still open, when the current one is `now`.
 internal fn Rules.first_open(self, now: Int) -> Int {
+  claim result == max(now - @allowance, Int.min_value())
+
   // If the allowance reaches back past the first period that there is, they're all open.
   now.checked_sub(@allowance) else Int.min_value()
 }
 
 pub fn Rules.is_rest(self, period: Int) -> Bool {
+  claim result == rests_in(self, period)
+
   not @pattern.is_empty() and @pattern[period.floor_mod(@pattern.size)] is :rest
 }
 
@@ -40,11 +45,17 @@ internal fn Rules.has_work(self) -> Bool { @pattern.is_empty() or @pattern.has(:
 // Counts the work periods in from..to, in a time that doesn't depend on how far apart they are.
 // Two periods can be further apart than an Int holds.
 internal fn Rules.work_between(self, from: Int, to: Int) -> i128 {
+  require from <= to
+  claim result == work_count(self, from, to)
+
+  proof cycles_count_work(self, from, to)
   @work_before(to) - @work_before(from)
 }
 
 // Counts the work periods from 0 up to this one. The count is negative for a period before 0.
 fn Rules.work_before(self, period: Int) -> i128 {
+  claim result == work_by_cycles(self, period)
+
   if @pattern.is_empty() { return period }
 
   cycles = period.floor_div(@pattern.size)
@@ -53,3 +64,39 @@ fn Rules.work_before(self, period: Int) -> i128 {
 }
 
 fn count_work(kinds: [PeriodKind]) -> Size { kinds.count(kind => kind is :work) }
+
+// The rest of this file proves that counting by whole cycles is the same as counting one by one.
+
+spec fn work_by_cycles(rules: Rules, period: Int) -> Int {
+  size = rules.pattern.size
+  if size == 0 { return period }
+
+  period.floor_div(size) * rules.pattern.count(kind => kind is :work)
+    + rules.pattern[..period.floor_mod(size)].count(kind => kind is :work)
+}
+
+proof fn cycles_count_one_period(rules: Rules, period: Int) {
+  claim work_by_cycles(rules, period + 1) - work_by_cycles(rules, period)
+    == if rests_in(rules, period) { 0 } else { 1 }
+
+  size = rules.pattern.size
+  if size == 0 { return }
+  if period.floor_mod(size) == size - 1 {
+    prove (period + 1).floor_div(size) == period.floor_div(size) + 1
+      and (period + 1).floor_mod(size) == 0
+  } else {
+    prove (period + 1).floor_div(size) == period.floor_div(size)
+      and (period + 1).floor_mod(size) == period.floor_mod(size) + 1
+  }
+}
+
+proof fn cycles_count_work(rules: Rules, from: Int, to: Int) {
+  require from <= to
+  claim work_by_cycles(rules, to) - work_by_cycles(rules, from) == work_count(rules, from, to)
+  decreases to - from
+
+  if from < to {
+    cycles_count_work(rules, from, to - 1)
+    cycles_count_one_period(rules, to - 1)
+  }
+}
