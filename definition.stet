@@ -15,3 +15,63 @@ internal spec fn work_count(rules: Rules, from: Int, to: Int) -> Int {
   if to <= from { return 0 }
   work_count(rules, from, to - 1) + if rests_in(rules, to - 1) { 0 } else { 1 }
 }
+
+internal spec data Standing { streak: Int, longest: Int, skips: Int, gap: Int }
+
+internal spec fn blank() -> Standing { Standing { streak: 0, longest: 0, skips: 0, gap: 0 } }
+
+// A met period ends the gap, at the cost of a skip for each miss in it, and may then earn a skip.
+internal spec fn on_met(rules: Rules, before: Standing) -> Standing {
+  streak = before.streak + 1
+  left = before.skips - before.gap
+  earns = rules.skip_every is some(interval) and streak % interval == 0
+  has_room = not (rules.max_skips is some(most) and left >= most)
+  skips = left + if earns and has_room { 1 } else { 0 }
+  Standing { streak, longest: max(before.longest, streak), skips, gap: 0 }
+}
+
+// Misses widen the gap for as long as the skips cover all of it. After that the streak is over.
+internal spec fn on_missed(before: Standing, count: Int) -> Standing {
+  if before.streak > 0 and before.gap + count <= before.skips {
+    Standing { ..before, gap: before.gap + count }
+  } else {
+    Standing { ..before, streak: 0, gap: 0 }
+  }
+}
+
+// The standing after the periods in from..to, of which those in `met` met the quota.
+internal spec fn replay(
+  rules: Rules,
+  start: Standing,
+  met: [Int],
+  first_open: Int,
+  from: Int,
+  to: Int,
+) -> Standing {
+  claim if is_sound(start) { is_sound(result) }
+  decreases max(to - from, 0)
+
+  if to <= from { return start }
+  period = to - 1
+  before = replay(rules, start, met, first_open, from, period)
+  if met.has(period) {
+    on_met(rules, before)
+  } else if period >= first_open or rests_in(rules, period) {
+    before
+  } else {
+    on_missed(before, 1)
+  }
+}
+
+internal spec fn is_sound(standing: Standing) -> Bool {
+  0 <= standing.gap <= standing.skips
+    and standing.streak >= 0
+    and (standing.streak > 0 or standing.gap == 0)
+}
+
+// The standing after some met periods with no miss between them.
+internal spec fn on_many_met(rules: Rules, before: Standing, count: Int) -> Standing {
+  decreases max(count, 0)
+
+  if count <= 0 { before } else { on_met(rules, on_many_met(rules, before, count - 1)) }
+}

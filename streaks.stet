@@ -8,6 +8,8 @@ pub module
 
 import bytes { Bytes }
 import json { Json }
+import ./definition { Standing, on_many_met, replay }
+import ./lemmas { open_stretch, quiet_stretch }
 import ./rules as settings
 import ./tally { Tally }
 
@@ -141,8 +143,22 @@ pub fn Tracker.advance(edit self, to: Int) fails WentBack {
 }
 
 pub fn Tracker.status(self) -> Status {
+  spec met = met_in(@open, @rules.quota)
+  claim result.standing()
+    == replay(@rules, @closed.standing(), met, @first_open(), @first_open(), @now + 1)
+  claim result.confirmed_longest == @closed.longest
+  claim result.needed == @needed_in(@now)
+
   var tally = @closed
-  for _ in 0..@open.count((_, total) => total >= @rules.quota) { tally = tally.after_met(@rules) }
+  met_count = @open.count((_, total) => total >= @rules.quota)
+  for done in 0..met_count {
+    invariant tally.standing() == on_many_met(@rules, @closed.standing(), done)
+
+    tally = tally.after_met(@rules)
+  }
+
+  prove met.count(period => period < @now + 1) == met_count
+  proof open_stretch(@rules, @closed.standing(), met, @first_open(), @now + 1)
 
   Status {
     current: tally.streak,
@@ -200,16 +216,56 @@ fn add_progress(edit progress: Progress, activity: Activity, quota: Positive) {
 // Adds the periods in from..to to a tally. It steps from one met period to the next, so a long
 // silence costs no more than a short one.
 fn close_periods(rules: Rules, before: Tally, progress: Progress, from: Int, to: Int) -> Tally {
+  require from <= to
+  spec all_met = met_in(progress, rules.quota)
+  claim result.standing() == replay(rules, before.standing(), all_met, to, from, to)
+
   var tally = before, next = from
-  for period in met_periods(progress, rules.quota, from, to) {
+  met = met_periods(progress, rules.quota, from, to)
+  for at, period in met {
+    invariant from <= next <= to and next == if at == 0 { from } else { met[at - 1] + 1 }
+    invariant tally.standing() == replay(rules, before.standing(), all_met, to, from, next)
+
+    prove every other in met { other < next or other >= period }
+    prove every other in all_met {
+      if from <= other < to { met.has(other) }
+    }
+
+    proof quiet_stretch(rules, before.standing(), all_met, to, from, next, period)
     tally = tally.after_missed(rules.work_between(next, period)).after_met(rules)
     next = period + 1
   }
 
+  prove every other in met { other < next }
+  prove every other in all_met {
+    if from <= other < to { met.has(other) }
+  }
+
+  proof quiet_stretch(rules, before.standing(), all_met, to, from, next, to)
   tally.after_missed(rules.work_between(next, to))
 }
 
 // The periods in from..to that met the quota, in order.
 fn met_periods(progress: Progress, quota: Positive, from: Int, to: Int) -> List<Int> {
+  claim every period: Int {
+    result.has(period) == (from <= period < to and total_in(progress, period) >= quota)
+  }
+
+  claim every i in 0..result.size {
+    every j in 0..i { result[j] < result[i] }
+  }
+
   progress.keys().filter(period => from <= period < to and progress[period] >= quota).sorted()
+}
+
+spec fn met_in(progress: Progress, quota: Int) -> [Int] {
+  claim every period: Int {
+    result.has(period) == (progress.get(period) is some(total) and total >= quota)
+  }
+
+  progress.entry_list().filter(entry => entry.value >= quota).map(entry => entry.key)
+}
+
+internal spec fn Status.standing(self) -> Standing {
+  Standing { streak: @current, longest: @longest, skips: @skips, gap: @gap }
 }

@@ -1,5 +1,6 @@
 // How a streak, its record and its skips change as periods are met or missed.
 
+import ./definition { Standing, on_met, on_missed }
 import ./rules { NonNegative, Rules }
 
 internal data Tally {
@@ -14,6 +15,11 @@ internal data Tally {
 
 // Pays for the gap, if there's one, and adds a period to the streak.
 internal fn Tally.after_met(self, rules: Rules) -> Tally {
+  claim result.standing() == on_met(rules, @standing())
+
+  // A skip is never lost, except one for each miss in the gap.
+  claim result.skips >= @skips - @gap
+
   streak = @streak + 1
   left = @skips - @gap
   is_earned = rules.skip_every is some(interval) and streak % interval == 0
@@ -25,6 +31,11 @@ internal fn Tally.after_met(self, rules: Rules) -> Tally {
 // Widens the gap by some work periods, or ends the streak if the skips can't cover them too.
 internal fn Tally.after_missed(self, count: i128) -> Tally {
   require count >= 0
+  claim result.standing() == on_missed(@standing(), count)
+
+  // A miss never takes a skip or the record, and ends a streak only if the skips fall short.
+  claim result.skips == @skips and result.longest == @longest
+  claim result.streak == if @gap + count <= @skips { @streak } else { 0 }
 
   if @can_skip(count) {
     Tally { ..self, gap: @gap + Int(count) }
@@ -35,3 +46,7 @@ internal fn Tally.after_missed(self, count: i128) -> Tally {
 
 // Whether there's a streak, and it would survive this many more misses.
 internal fn Tally.can_skip(self, count: i128) -> Bool { @streak > 0 and count <= @skips - @gap }
+
+internal spec fn Tally.standing(self) -> Standing {
+  Standing { streak: @streak, longest: @longest, skips: @skips, gap: @gap }
+}
