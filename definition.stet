@@ -2,6 +2,7 @@
 // the package's code. The code is proved to agree with them.
 
 import ./rules { Rules }
+import ./streaks { Activity }
 
 internal spec fn rests_in(rules: Rules, period: Int) -> Bool {
   rules.pattern.size > 0 and rules.pattern[period.floor_mod(rules.pattern.size)] == :rest
@@ -49,6 +50,8 @@ internal spec fn replay(
   to: Int,
 ) -> Standing {
   claim if is_sound(start) { is_sound(result) }
+  claim result.longest >= start.longest
+  claim if met.is_empty() and start == blank() { result == blank() }
   decreases max(to - from, 0)
 
   if to <= from { return start }
@@ -74,4 +77,25 @@ internal spec fn on_many_met(rules: Rules, before: Standing, count: Int) -> Stan
   decreases max(count, 0)
 
   if count <= 0 { before } else { on_met(rules, on_many_met(rules, before, count - 1)) }
+}
+
+// All that was done in a period, with no regard to when or in what order it was reported.
+internal spec fn total_of(history: [Activity], period: Int) -> Int {
+  history.sum(activity => if activity.period == period { activity.amount } else { 0 })
+}
+
+// The periods whose activity adds up to the quota.
+internal spec fn met_by(rules: Rules, history: [Activity]) -> [Int] {
+  claim every period: Int {
+    result.has(period) == (total_of(history, period) >= rules.quota)
+  }
+
+  history
+    .map(activity => activity.period)
+    .filter(period => total_of(history, period) >= rules.quota)
+}
+
+// The standing after every period before `to`, as it's seen from the period `now`.
+internal spec fn standing_before(rules: Rules, history: [Activity], now: Int, to: Int) -> Standing {
+  replay(rules, blank(), met_by(rules, history), now - rules.allowance, Int.min_value(), to)
 }

@@ -1,7 +1,7 @@
 // Why the code may take whole stretches of periods at once, where the definition takes one at a
 // time.
 
-import ./definition { Standing, is_sound, on_many_met, on_missed, replay, work_count }
+import ./definition { Standing, is_sound, on_many_met, on_missed, replay, rests_in, work_count }
 import ./rules { Rules }
 
 // A closed stretch in which nothing was met counts as one gap of all its work periods.
@@ -47,5 +47,55 @@ internal proof fn open_stretch(
     open_stretch(rules, start, met, first_open, to - 1)
     prove met.count(period => period < to)
       == met.count(period => period < to - 1) + met.count(period => period == to - 1)
+  }
+}
+
+// A replay can stop at any period, and carry on from there.
+internal proof fn replay_in_two(
+  rules: Rules,
+  start: Standing,
+  met: [Int],
+  first_open: Int,
+  from: Int,
+  middle: Int,
+  to: Int,
+) {
+  require from <= middle <= to
+  claim replay(rules, start, met, first_open, from, to) == replay(
+    rules,
+    replay(rules, start, met, first_open, from, middle),
+    met,
+    first_open,
+    middle,
+    to,
+  )
+  decreases to - middle
+
+  if middle < to {
+    replay_in_two(rules, start, met, first_open, from, middle, to - 1)
+  }
+}
+
+// Two replays agree if the same periods are met, and the same work periods closed short.
+internal proof fn replays_agree(
+  rules: Rules,
+  start: Standing,
+  a: [Int],
+  a_open: Int,
+  b: [Int],
+  b_open: Int,
+  from: Int,
+  to: Int,
+) {
+  require every period in from..to { a.has(period) == b.has(period) }
+  require every period in from..to {
+    a.has(period) or rests_in(rules, period) or (period < a_open) == (period < b_open)
+  }
+
+  claim replay(rules, start, a, a_open, from, to) == replay(rules, start, b, b_open, from, to)
+  decreases max(to - from, 0)
+
+  if from < to {
+    replays_agree(rules, start, a, a_open, b, b_open, from, to - 1)
   }
 }

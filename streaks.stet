@@ -6,10 +6,12 @@
 
 pub module
 
+part follows
+
 import bytes { Bytes }
 import json { Json }
-import ./definition { Standing, on_many_met, replay }
-import ./lemmas { open_stretch, quiet_stretch }
+import ./definition { Standing, blank, met_by, on_many_met, replay, standing_before, total_of }
+import ./lemmas { open_stretch, quiet_stretch, replay_in_two, replays_agree }
 import ./rules as settings
 import ./tally { Tally }
 
@@ -104,6 +106,8 @@ pub Tracker is Json, Bytes
 
 // Starts with no activity, in the period `now`.
 pub fn Tracker.new(take rules: Rules, now: Int) -> Tracker {
+  claim result.follows([]) and result.rules == old rules and result.now == now
+
   Tracker { rules, now, closed: Tally {}, open: Map() }
 }
 
@@ -111,14 +115,22 @@ pub fn Tracker.new(take rules: Rules, now: Int) -> Tracker {
 // in it is too late, so log only what `record` has taken.
 pub fn Tracker.from_history(take rules: Rules, history: [Activity], now: Int) -> Tracker
     fails Refusal {
+  claim fails == history.any(activity => activity.amount < 0 or activity.period > now)
+  claim if succeeds {
+    result.follows(history) and result.rules == old rules and result.now == now
+  }
+
   var progress = Progress()
-  for activity in history {
+  for at, activity in history {
+    invariant sums_up(progress, rules, history[..at], from: Int.min_value())
+
     if refusal(activity, Int.min_value(), now) is some(reason) { fail reason }
     add_progress(edit progress, activity, rules.quota)
   }
 
   first_open = rules.first_open(now)
   closed = close_periods(rules, Tally {}, progress, Int.min_value(), first_open)
+  proof totals_carry_on(rules, history, progress, now, now, Int.min_value(), first_open)
   progress.retain((period, _) => period >= first_open)
   Tracker { rules, now, closed, open: progress }
 }
@@ -128,18 +140,44 @@ pub fn Tracker.first_open(self) -> Int { @rules.first_open(@now) }
 
 // Adds activity to an open period.
 pub fn Tracker.record(edit self, activity: Activity) fails Refusal {
+  claim succeeds == (activity.amount >= 0 and 0 <= @now - activity.period <= @rules.allowance)
+  claim if fails { identical(self, old self) }
+  claim @rules == old @rules and @now == old @now and @closed == old @closed
+  claim every history: List<Activity> {
+    if succeeds and (old self).follows(history) { @follows(history + [activity]) }
+  }
+
   if refusal(activity, @first_open(), @now) is some(reason) { fail reason }
   add_progress(edit @open, activity, @rules.quota)
+  prove every history: List<Activity> {
+    if (old self).follows(history) { @follows(history + [activity]) }
+  } by {
+    closed_periods_stay(old self, history, activity)
+  }
 }
 
 // Makes `to` the current period, and closes those that fall out of the allowance.
 pub fn Tracker.advance(edit self, to: Int) fails WentBack {
+  claim fails == (to < old @now)
+  claim if fails { identical(self, old self) } else { @now == to and @rules == old @rules }
+  claim @closed.longest >= old @closed.longest
+  claim every history: List<Activity> {
+    if (old self).follows(history) { @follows(history) }
+  }
+
   if to < @now { fail WentBack { now: @now, to } }
 
   first_open = @rules.first_open(to)
   @closed = close_periods(@rules, @closed, @open, @first_open(), first_open)
   @open.retain((period, _) => period >= first_open)
   @now = to
+  prove every history: List<Activity> {
+    if (old self).follows(history) { @follows(history) }
+  } by {
+    if (old self).follows(history) {
+      totals_carry_on(@rules, history, old @open, old @now, to, (old self).first_open(), first_open)
+    }
+  }
 }
 
 pub fn Tracker.status(self) -> Status {
@@ -256,16 +294,4 @@ fn met_periods(progress: Progress, quota: Positive, from: Int, to: Int) -> List<
   }
 
   progress.keys().filter(period => from <= period < to and progress[period] >= quota).sorted()
-}
-
-spec fn met_in(progress: Progress, quota: Int) -> [Int] {
-  claim every period: Int {
-    result.has(period) == (progress.get(period) is some(total) and total >= quota)
-  }
-
-  progress.entry_list().filter(entry => entry.value >= quota).map(entry => entry.key)
-}
-
-internal spec fn Status.standing(self) -> Standing {
-  Standing { streak: @current, longest: @longest, skips: @skips, gap: @gap }
 }
