@@ -99,3 +99,8 @@ internal spec fn met_by(rules: Rules, history: [Activity]) -> [Int] {
 internal spec fn standing_before(rules: Rules, history: [Activity], now: Int, to: Int) -> Standing {
   replay(rules, blank(), met_by(rules, history), now - rules.allowance, Int.min_value(), to)
 }
+
+// What a period lacks of the quota, unless it's a rest period.
+internal spec fn needed_by(rules: Rules, history: [Activity], period: Int) -> Int {
+  if rests_in(rules, period) { 0 } else { max(rules.quota - total_of(history, period), 0) }
+}

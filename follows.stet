@@ -94,3 +94,23 @@ proof fn closed_periods_stay(tracker: Tracker, history: [Activity], activity: Ac
     first_open,
   )
 }
+
+// What a tracker reports is what the definition gives for its history.
+internal proof fn status_is_right(tracker: Tracker, history: [Activity]) {
+  require tracker.follows(history)
+
+  spec rules = tracker.rules
+  spec now = tracker.now
+  claim tracker.status().standing() == standing_before(rules, history, now, now + 1)
+  claim tracker.status().confirmed_longest
+    == standing_before(rules, history, now, now - rules.allowance).longest
+  claim every period: Int {
+    if period < now - rules.allowance {
+      tracker.needed_in(period) is none
+    } else {
+      tracker.needed_in(period) is some(amount) and amount == needed_by(rules, history, period)
+    }
+  }
+
+  totals_carry_on(rules, history, tracker.open, now, now, tracker.first_open(), now + 1)
+}

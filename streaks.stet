@@ -10,7 +10,9 @@ part follows
 
 import bytes { Bytes }
 import json { Json }
-import ./definition { Standing, blank, met_by, on_many_met, replay, standing_before, total_of }
+import ./definition {
+  Standing, blank, met_by, needed_by, on_many_met, replay, standing_before, total_of,
+}
 import ./lemmas { open_stretch, quiet_stretch, replay_in_two, replays_agree }
 import ./rules as settings
 import ./tally { Tally }

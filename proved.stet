@@ -1,0 +1,74 @@
+// The package's promises about whole runs of calls. This file is only here for its proofs, and the
+// package's users can't import it.
+
+import ./definition { blank, met_by, needed_by, standing_before, total_of }
+import ./lemmas { replays_agree }
+import ./streaks { Activity, Rules, Status, Tracker, status_is_right }
+
+pub type Call = record(Activity) | advance(Int)
+
+// A tracker, and the activity that it took.
+pub data Run { tracker: Tracker, taken: List<Activity> }
+
+// Makes any calls on a new tracker, and carries on after those that are refused.
+pub fn run(rules: Rules, start: Int, calls: [Call]) -> Run {
+  claim result.tracker.follows(result.taken) and result.tracker.rules == rules
+
+  var tracker = Tracker(rules, now: start), taken = List<Activity>()
+  for call in calls {
+    invariant tracker.follows(taken) and tracker.rules == rules
+
+    match call {
+      :record(activity) => {
+        tracker.record(activity) catch _ { continue }
+        taken.push(activity)
+      }
+      :advance(to) => tracker.advance(to) catch _ { continue }
+    }
+  }
+
+  Run { tracker, taken }
+}
+
+// Two runs that took the same amounts for each period, and have reached the same period, report the
+// same standing. It doesn't matter when the amounts came, in what order, or in how many pieces.
+pub fn late_is_as_good_as_timely(
+  rules: Rules,
+  start: Int,
+  timely_calls: [Call],
+  late_calls: [Call],
+) -> ProofOnly<Bool> {
+  claim result
+
+  timely = run(rules, start, timely_calls)
+  late = run(rules, start, late_calls)
+  now = timely.tracker.now
+  a = timely.tracker.status()
+  b = late.tracker.status()
+  spec is_same_activity = late.tracker.now == now and every period: Int {
+    total_of(timely.taken, period) == total_of(late.taken, period)
+  }
+
+  proof status_is_right(timely.tracker, timely.taken)
+  proof status_is_right(late.tracker, late.taken)
+  prove if is_same_activity { is_same_standing(a, b) } by {
+    same_totals(rules, timely.taken, late.taken, now, now + 1)
+    same_totals(rules, timely.taken, late.taken, now, now - rules.allowance)
+  }
+
+  proof_only(if is_same_activity { is_same_standing(a, b) } else { true })
+}
+
+spec fn is_same_standing(a: Status, b: Status) -> Bool {
+  a.standing() == b.standing()
+    and a.confirmed_longest == b.confirmed_longest
+    and a.needed == b.needed
+}
+
+proof fn same_totals(rules: Rules, a: [Activity], b: [Activity], now: Int, to: Int) {
+  require every period: Int { total_of(a, period) == total_of(b, period) }
+  claim standing_before(rules, a, now, to) == standing_before(rules, b, now, to)
+
+  edge = now - rules.allowance
+  replays_agree(rules, blank(), met_by(rules, a), edge, met_by(rules, b), edge, Int.min_value(), to)
+}
