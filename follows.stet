@@ -101,9 +101,12 @@ internal proof fn status_is_right(tracker: Tracker, history: [Activity]) {
 
   spec rules = tracker.rules
   spec now = tracker.now
-  claim tracker.status().standing() == standing_before(rules, history, now, now + 1)
-  claim tracker.status().confirmed_longest
-    == standing_before(rules, history, now, now - rules.allowance).longest
+  claim if tracker.status() returns status {
+    status.standing() == standing_before(rules, history, now, now + 1)
+      and status.confirmed_longest
+        == standing_before(rules, history, now, now - rules.allowance).longest
+  }
+
   claim every period: Int {
     if period < now - rules.allowance {
       tracker.needed_in(period) is none

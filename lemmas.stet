@@ -99,3 +99,24 @@ internal proof fn replays_agree(
     replays_agree(rules, start, a, a_open, b, b_open, from, to - 1)
   }
 }
+
+// Open periods in which nothing was met change nothing.
+internal proof fn idle_stretch(
+  rules: Rules,
+  start: Standing,
+  met: [Int],
+  first_open: Int,
+  from: Int,
+  idle_from: Int,
+  to: Int,
+) {
+  require first_open <= idle_from <= to
+  require every period in idle_from..to { not met.has(period) }
+  claim replay(rules, start, met, first_open, from, to)
+    == replay(rules, start, met, first_open, from, idle_from)
+  decreases to - idle_from
+
+  if idle_from < to {
+    idle_stretch(rules, start, met, first_open, from, idle_from, to - 1)
+  }
+}

@@ -2,7 +2,7 @@
 // package's users can't import it.
 
 import ./definition { blank, met_by, needed_by, standing_before, total_of }
-import ./lemmas { replays_agree }
+import ./lemmas { idle_stretch, replays_agree }
 import ./streaks { Activity, Rules, Status, Tracker, status_is_right }
 
 pub type Call = record(Activity) | advance(Int)
@@ -57,6 +57,32 @@ pub fn late_is_as_good_as_timely(
   }
 
   proof_only(if is_same_activity { is_same_standing(a, b) } else { true })
+}
+
+// Time costs nothing unless a work period closes short. Open periods and rest periods, however
+// many, leave the streak, the record and the skips as they were.
+pub fn waiting_is_safe(rules: Rules, start: Int, calls: [Call], to: Int) -> ProofOnly<Bool> {
+  claim result
+
+  Run { tracker, taken } = run(rules, start, calls)
+  var later = copy tracker
+  later.advance(to) catch _ { return proof_only(to < tracker.now) }
+  before = tracker.status()
+  after = later.status()
+  spec edge = tracker.now - rules.allowance
+  spec is_nothing_missed = every period in edge..to - rules.allowance {
+    needed_by(rules, taken, period) == 0
+  }
+
+  proof status_is_right(tracker, taken)
+  proof status_is_right(later, taken)
+  prove if is_nothing_missed { after.standing() == before.standing() } by {
+    met = met_by(rules, taken)
+    replays_agree(rules, blank(), met, edge, met, to - rules.allowance, Int.min_value(), to + 1)
+    idle_stretch(rules, blank(), met, edge, Int.min_value(), tracker.now + 1, to + 1)
+  }
+
+  proof_only(if is_nothing_missed { after.standing() == before.standing() } else { true })
 }
 
 spec fn is_same_standing(a: Status, b: Status) -> Bool {

@@ -6,6 +6,8 @@
 
 pub module
 
+must only panic explicitly
+
 part follows
 
 import bytes { Bytes }
@@ -188,6 +190,16 @@ pub fn Tracker.status(self) -> Status {
     == replay(@rules, @closed.standing(), met, @first_open(), @first_open(), @now + 1)
   claim result.confirmed_longest == @closed.longest
   claim result.needed == @needed_in(@now)
+  claim if result.next_due is some(due) { due.amount == @needed_in(due.period) }
+
+  // No period that could break the streak comes before the one that's due.
+  claim every period: Int {
+    if period <= Int.max_value() and @needed_in(period) is some(amount) and amount > 0 {
+      if @closed.streak > 0 or period >= @now or met.any(earlier => earlier < period) {
+        result.next_due is some(due) and due.period <= period
+      }
+    }
+  }
 
   var tally = @closed
   met_count = @open.count((_, total) => total >= @rules.quota)
@@ -222,10 +234,17 @@ fn Tracker.shortfall(self, period: Int) -> NonNegative {
 }
 
 fn Tracker.next_due(self) -> Due? {
+  claim if result is some(due) { due.amount == @needed_in(due.period) }
+  claim every period in @first_at_stake()..=Int.max_value() {
+    if @shortfall(period) > 0 { result is some(due) and due.period <= period }
+  }
+
   if not @rules.has_work() { return none }
 
   var tally = @closed, period = @first_at_stake()
   loop {
+    decreases Int.max_value() - period
+
     amount = @shortfall(period)
     if amount > 0 { return Due { period, amount, can_skip: tally.can_skip(1) } }
     if total_in(@open, period) >= @rules.quota { tally = tally.after_met(@rules) }
@@ -235,6 +254,10 @@ fn Tracker.next_due(self) -> Due? {
 
 // The first open period that's part of the current streak, or `now` if there's no streak.
 fn Tracker.first_at_stake(self) -> Int {
+  claim @first_open() <= result <= @now
+  claim if @closed.streak > 0 { result == @first_open() }
+  claim every period in met_in(@open, @rules.quota) { result <= period }
+
   if @closed.streak > 0 { return @first_open() }
   met_periods(@open, @rules.quota, @first_open(), @now).first() else @now
 }
@@ -249,6 +272,8 @@ fn refusal(activity: Activity, first_open: Int, now: Int) -> Refusal? {
 fn total_in(progress: Progress, period: Int) -> NonNegative { progress.get(period) else 0 }
 
 fn add_progress(edit progress: Progress, activity: Activity, quota: Positive) {
+  require activity.amount >= 0
+
   total = total_in(progress, activity.period)
   progress[activity.period] = total + min(activity.amount, quota - total)
 }

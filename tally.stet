@@ -20,12 +20,17 @@ internal fn Tally.after_met(self, rules: Rules) -> Tally {
   // A skip is never lost, except one for each miss in the gap.
   claim result.skips >= @skips - @gap
 
-  streak = @streak + 1
+  streak = one_more(@streak)
   left = @skips - @gap
   is_earned = rules.skip_every is some(interval) and streak % interval == 0
   is_full = rules.max_skips is some(most) and left >= most
-  skips = if is_earned and not is_full { left + 1 } else { left }
+  skips = if is_earned and not is_full { one_more(left) } else { left }
   Tally { streak, longest: max(@longest, streak), skips, gap: 0 }
+}
+
+// Each step of a count takes a recorded activity, so no real history gets to the end of an Int.
+fn one_more(count: NonNegative) -> NonNegative {
+  count.checked_add(1) else panic("fewer than 2^63 periods have been met")
 }
 
 // Widens the gap by some work periods, or ends the streak if the skips can't cover them too.
