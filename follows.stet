@@ -49,7 +49,11 @@ proof fn totals_carry_on(
     == replay(rules, start, met_in(progress, rules.quota), first_open, middle, to)
 
   met = met_by(rules, history)
+
+  // Cut the replay at `middle`.
   replay_in_two(rules, blank(), met, now - rules.allowance, Int.min_value(), middle, to)
+
+  // The periods before the cut were already closed `then`, so they look the same `now`.
   replays_agree(
     rules,
     blank(),
@@ -60,6 +64,8 @@ proof fn totals_carry_on(
     Int.min_value(),
     middle,
   )
+
+  // After the cut, the totals say which periods were met just as the history does.
   replays_agree(
     rules,
     start,

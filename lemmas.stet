@@ -43,11 +43,7 @@ internal proof fn open_stretch(
     == on_many_met(rules, start, met.count(period => period < to))
   decreases max(to - first_open, 0)
 
-  if first_open < to {
-    open_stretch(rules, start, met, first_open, to - 1)
-    prove met.count(period => period < to)
-      == met.count(period => period < to - 1) + met.count(period => period == to - 1)
-  }
+  if first_open < to { open_stretch(rules, start, met, first_open, to - 1) }
 }
 
 // A replay can stop at any period, and carry on from there.

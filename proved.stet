@@ -16,6 +16,7 @@ pub fn run(rules: Rules, start: Int, calls: [Call]) -> Run {
 
   var tracker = Tracker(rules, now: start), taken = List<Activity>()
   for call in calls {
+    // Whatever the call, the tracker stands for exactly the activity that it has taken.
     invariant tracker.follows(taken) and tracker.rules == rules
 
     match call {

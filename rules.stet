@@ -84,9 +84,6 @@ proof fn cycles_count_one_period(rules: Rules, period: Int) {
   if period.floor_mod(size) == size - 1 {
     prove (period + 1).floor_div(size) == period.floor_div(size) + 1
       and (period + 1).floor_mod(size) == 0
-  } else {
-    prove (period + 1).floor_div(size) == period.floor_div(size)
-      and (period + 1).floor_mod(size) == period.floor_mod(size) + 1
   }
 }
 
