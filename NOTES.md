@@ -14,3 +14,10 @@ SPEC.md leaves these open. Each has the answer that the package gives today.
 4. Reporting late, within the allowance, gives me the same result as reporting on time.
 5. My confirmed record never goes down.
 6. A call that's refused changes nothing.
+
+## Other rules
+- Activity can't be taken back. To correct it, build a new tracker from the corrected log.
+- A new tracker takes late activity for periods before its first one, within the allowance.
+- A miss with no streak to protect uses no skip.
+- A skip can't cover the gap just before the period that earns it. The gap is paid for first, which makes room under `max_skips`.
+- With no streak, `next_due` is never before the current period. It's none if the pattern is all rest.
