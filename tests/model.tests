@@ -1,6 +1,8 @@
 // Compares the package with a slow model, which keeps every activity and reads the whole calendar
 // again for each answer. The model uses the package's data types, and none of its code.
 
+import bytes
+import json
 import streaks { Activity, Due, PeriodKind, Rules, Status, Tracker }
 
 // Nothing happens before this period.
@@ -158,6 +160,9 @@ test "a tracker agrees with the model after each call" (small: SmallRules, steps
         advance_both(edit tracker, edit model, to: model.now + 1)
       }
     }
+
+    expect json.try_decode<Tracker>(json.encode(tracker)) == tracker
+    expect bytes.try_decode<Tracker>(bytes.encode(tracker)) == tracker
   }
 
   expect Tracker.from_history(rules, model.log.reversed(), model.now) == tracker

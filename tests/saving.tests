@@ -1,10 +1,15 @@
 import bytes
+import codec
 import json
 import streaks { Activity, Rules, Tracker }
 
 // Users keep this text, so a change that stops it from being read would lose their streaks.
 const saved = `{"rules":{"quota":5,"pattern":["work","work","rest"],"skip_every":2,"allowance":1},`
   + `"now":5,"closed":{"streak":2,"longest":2,"skips":1,"gap":1},"open":[[4,3]]}`
+
+// The same tracker, as the first release wrote it in bytes.
+const saved_hex = "8497172f2746b22bbb62040385be712d7af77d148603db0201e063c0f889c0f889c02ad705058490"
+  + "1a9c3abb4bd86901020201"
 
 fn sample() -> Tracker {
   rules = Rules { quota: 5, pattern: [:work, :work, :rest], skip_every: 2, allowance: 1 }
@@ -18,6 +23,11 @@ test "a saved tracker carries on where it left off" {
   var tracker = json.decode<Tracker>(saved)
   tracker.record(Activity { period: 4, amount: 2 })
   expect tracker.status().current == 3 and tracker.status().skips == 0
+}
+
+test "bytes that the first release saved are still read and written" {
+  expect codec.hex(bytes.encode(sample())) == saved_hex
+  expect bytes.try_decode<Tracker>(codec.from_hex(saved_hex) else panic("it's hex")) == sample()
 }
 
 test "any tracker reads back the same" (rules: Rules, history: List<Activity>, now: Int) {
