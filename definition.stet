@@ -50,6 +50,7 @@ internal spec fn replay(
   to: Int,
 ) -> Standing {
   claim if is_sound(start) { is_sound(result) }
+  claim if is_sound(start) and is_within_limit(rules, start) { is_within_limit(rules, result) }
   claim result.longest >= start.longest
   claim if met.is_empty() and start == blank() { result == blank() }
   decreases max(to - from, 0)
@@ -70,6 +71,10 @@ internal spec fn is_sound(standing: Standing) -> Bool {
   0 <= standing.gap <= standing.skips
     and standing.streak >= 0
     and (standing.streak > 0 or standing.gap == 0)
+}
+
+spec fn is_within_limit(rules: Rules, standing: Standing) -> Bool {
+  if rules.max_skips is some(most) { standing.skips <= most } else { true }
 }
 
 // The standing after some met periods with no miss between them.

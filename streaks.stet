@@ -105,6 +105,7 @@ pub type Tracker {
   claim every period, total in @open {
     @now - @rules.allowance <= period <= @now and total <= @rules.quota
   }
+  claim if @rules.max_skips is some(most) { @closed.skips <= most }
 
 pub Tracker is Json, Bytes
 
@@ -189,6 +190,7 @@ pub fn Tracker.status(self) -> Status {
   claim result.standing()
     == replay(@rules, @closed.standing(), met, @first_open(), @first_open(), @now + 1)
   claim result.confirmed_longest == @closed.longest
+  claim if @rules.max_skips is some(most) { result.skips <= most }
   claim result.needed == @needed_in(@now)
   claim if result.next_due is some(due) { due.amount == @needed_in(due.period) }
 

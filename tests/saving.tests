@@ -49,3 +49,11 @@ test "a saved tracker that contradicts itself is refused" {
 
   expect json.decode<Tracker>(saved.replace(good, bad)) fails json.Error { .. }
 }
+
+test "a saved tracker can't hold more than max_skips" {
+  limited = saved.replace(`"allowance"`, `"max_skips":1,"allowance"`)
+  expect json.decode<Tracker>(limited).status().skips == 1
+
+  too_many = limited.replace(`"skips":1`, each(`"skips":2`, `"skips":9`))
+  expect json.decode<Tracker>(too_many) fails json.Error { .. }
+}
