@@ -8,7 +8,7 @@ pub module
 
 must only panic explicitly
 
-part follows
+part follows, saving
 
 import bytes { Bytes }
 import json { Json }
@@ -106,8 +106,6 @@ pub type Tracker {
     @now - @rules.allowance <= period <= @now and total <= @rules.quota
   }
   claim if @rules.max_skips is some(most) { @closed.skips <= most }
-
-pub Tracker is Json, Bytes
 
 // Starts with no activity, in the period `now`.
 pub fn Tracker.new(take rules: Rules, now: Int) -> Tracker {

@@ -42,12 +42,31 @@ test "a saved tracker that contradicts itself is refused" {
     (`"quota":5`, `"quota":0`),
     (`"gap":1`, `"gap":2`),
     (`"longest":2`, `"longest":1`),
+    (`"streak":2`, `"streak":0`),
     ("[4,3]", "[3,3]"),
     ("[4,3]", "[6,3]"),
     ("[4,3]", "[4,6]"),
+    ("[4,3]", "[4,3],[4,5]"),
   )
 
   expect json.decode<Tracker>(saved.replace(good, bad)) fails json.Error { .. }
+}
+
+test "a saved tracker with an empty tally is refused" {
+  emptied = saved.replace(`{"streak":2,"longest":2,"skips":1,"gap":1}`, "\{}")
+  expect json.decode<Tracker>(emptied) fails json.Error { path: "closed.streak", .. }
+}
+
+test "a saved tracker with a misspelled field is refused" {
+  field = each("streak", "longest", "skips", "gap", "quota", "pattern", "allowance", "now", "open")
+  expect json.decode<Tracker>(saved.replace("\"{field}\"", "\"{field}x\"")) fails json.Error { .. }
+}
+
+test "a strict reader also refuses a misspelled rule that's optional" {
+  expect json.decode_strict<Tracker>(saved) == sample()
+
+  misspelled = saved.replace("skip_every", "skip_evry")
+  expect json.decode_strict<Tracker>(misspelled) fails json.Error { .. }
 }
 
 test "a saved tracker can't hold more than max_skips" {
@@ -56,4 +75,27 @@ test "a saved tracker can't hold more than max_skips" {
 
   too_many = limited.replace(`"skips":1`, each(`"skips":2`, `"skips":9`))
   expect json.decode<Tracker>(too_many) fails json.Error { .. }
+}
+
+// Its open period is met, so that the status has to add to each count.
+fn with_counts(streak: Int, skips: Int) -> Text {
+  `{"rules":{"quota":1,"pattern":[],"skip_every":1,"allowance":0},"now":5,"open":[[5,1]],`
+    + "\"closed\":\{\"streak\":{streak},\"longest\":{streak},\"skips\":{skips},\"gap\":0}}"
+}
+
+test "a saved count that's about to overflow is refused" {
+  huge = each((1 << 62) + 1, Int.max_value())
+  expect json.decode<Tracker>(with_counts(streak: huge, skips: 0)) fails json.Error { .. }
+  expect json.decode<Tracker>(with_counts(streak: 1, skips: huge)) fails json.Error { .. }
+}
+
+test "the highest counts that are read have room to grow" {
+  most = 1 << 62
+  var tracker = json.decode<Tracker>(with_counts(streak: most, skips: most))
+  tracker.advance(to: 6)
+  tracker.record(Activity { period: 6 })
+  expect tracker.status().current == most + 2 and tracker.status().skips == most + 2
+
+  // The reader of bytes has the same limit.
+  expect bytes.try_decode<Tracker>(bytes.encode(tracker)) is none
 }

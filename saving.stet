@@ -1,0 +1,67 @@
+// How a tracker is saved, and what's checked when one is read back.
+
+part of streaks
+
+// These are the fields of Rules and Tally, but with no defaults. So a number that's missing or
+// misspelled is refused, and isn't taken for a streak of 0 or a quota of 1.
+data SavedRules {
+  quota: Positive,
+  pattern: List<PeriodKind>,
+  skip_every: Positive?,
+  max_skips: NonNegative?,
+  allowance: NonNegative,
+}
+
+data SavedTally { streak: NonNegative, longest: NonNegative, skips: NonNegative, gap: NonNegative }
+
+data SavedTracker { rules: SavedRules, now: Int, closed: SavedTally, open: Progress }
+
+// Each step of a count takes a recorded activity, so no real history gets this far. Reading nothing
+// higher leaves a count about as far again to grow before it overflows.
+const max_saved_count = 1 << 62
+
+pub Tracker is StandIn {
+  fn stand_in(self) -> SavedTracker {
+    Rules { quota, pattern, skip_every, max_skips, allowance } = @rules
+    Tally { streak, longest, skips, gap } = @closed
+    SavedTracker {
+      rules: SavedRules { quota, pattern, skip_every, max_skips, allowance },
+      now: @now,
+      closed: SavedTally { streak, longest, skips, gap },
+      open: @open,
+    }
+  }
+
+  rejection = "must have counts and open periods that fit its rules"
+
+  fn from_stand_in(take saved: SavedTracker) -> Tracker? {
+    claim if result is some(tracker) { tracker.has_room_to_count() }
+
+    SavedTracker { rules: written, now, closed, open } = take saved
+    SavedRules { quota, pattern, skip_every, max_skips, allowance } = take written
+    SavedTally { streak, longest, skips, gap } = closed
+    rules = Rules { quota, pattern, skip_every, max_skips, allowance }
+    first_open = rules.first_open(now)
+
+    if longest > max_saved_count or skips > max_saved_count { return none }
+    if streak > longest or gap > skips or (streak == 0 and gap > 0) { return none }
+    if max_skips is some(most) and skips > most { return none }
+    if open.any((period, total) => period < first_open or period > now or total > quota) {
+      return none
+    }
+
+    Tracker { rules, now, closed: Tally { streak, longest, skips, gap }, open }
+  }
+}
+
+pub Tracker is Json, Bytes
+
+spec fn Tracker.has_room_to_count(self) -> Bool {
+  @closed.streak <= 1 << 62 and @closed.longest <= 1 << 62 and @closed.skips <= 1 << 62
+}
+
+// The saved form loses nothing, and the checks turn away no tracker whose counts are in range.
+internal proof fn saved_form_reads_back(tracker: Tracker) {
+  require tracker.has_room_to_count()
+  claim Tracker.from_stand_in(tracker.stand_in()) is some(back) and identical(back, tracker)
+}
