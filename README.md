@@ -41,8 +41,8 @@ A number that's out of range panics, so check one from a user with `Positive.of(
 
 - The current period and the `allowance` periods before it are *open*. They take activity, and never break a streak.
 - Each period that meets the quota adds one to the streak, even a rest period.
-- A work period that closes short is a *miss*. The misses between two met periods are one *gap*.
-- If the skips in hand cover the whole gap, the streak goes on, and they're spent when the next period is met. If the gap outgrows them, the streak ends, and they're all kept for the next one.
+- A work period that closes short is a *miss*. The misses between two met work periods are one *gap*.
+- If the skips in hand cover the whole gap, the streak goes on, and they're spent when the next work period is met. If the gap outgrows them, the streak ends, and they're all kept for the next one.
 
 ## Calls
 | Call | What it does |
@@ -59,7 +59,7 @@ A number that's out of range panics, so check one from a user with `Positive.of(
 |-|-|
 | `current`, `longest` | The streak and the record. |
 | `confirmed_longest` | The record among closed periods. |
-| `skips`, `gap` | The skips in hand, and how many of them the misses since the last met period will take. |
+| `skips`, `gap` | The skips in hand, and how many of them are held for misses that are still to be paid for. |
 | `needed` | What the current period still needs. |
 | `next_due` | The first work period that the streak needs and that's still short, the `amount` that it lacks, and whether you `can_skip` it. |
 

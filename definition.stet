@@ -21,14 +21,20 @@ internal spec data Standing { streak: Int, longest: Int, skips: Int, gap: Int }
 
 internal spec fn blank() -> Standing { Standing { streak: 0, longest: 0, skips: 0, gap: 0 } }
 
-// A met period ends the gap, at the cost of a skip for each miss in it, and may then earn a skip.
-internal spec fn on_met(rules: Rules, before: Standing) -> Standing {
+// A met work period ends the gap, at the cost of a skip for each miss in it, and may then earn a
+// skip. A met rest period leaves as many to spare, but takes none out of the hand.
+internal spec fn on_met(rules: Rules, before: Standing, is_rest: Bool) -> Standing {
   streak = before.streak + 1
   left = before.skips - before.gap
   earns = rules.skip_every is some(interval) and streak % interval == 0
-  has_room = not (rules.max_skips is some(most) and left >= most)
-  skips = left + if earns and has_room { 1 } else { 0 }
-  Standing { streak, longest: max(before.longest, streak), skips, gap: 0 }
+  spare = left + if earns and has_room(rules, left) { 1 } else { 0 }
+  held = before.skips + if earns and has_room(rules, before.skips) { 1 } else { 0 }
+  skips = if is_rest { held } else { spare }
+  Standing { streak, longest: max(before.longest, streak), skips, gap: skips - spare }
+}
+
+spec fn has_room(rules: Rules, skips: Int) -> Bool {
+  not (rules.max_skips is some(most) and skips >= most)
 }
 
 // Misses widen the gap for as long as the skips cover all of it. After that the streak is over.
@@ -59,7 +65,7 @@ internal spec fn replay(
   period = to - 1
   before = replay(rules, start, met, first_open, from, period)
   if met.has(period) {
-    on_met(rules, before)
+    on_met(rules, before, rests_in(rules, period))
   } else if period >= first_open or rests_in(rules, period) {
     before
   } else {
@@ -77,11 +83,17 @@ spec fn is_within_limit(rules: Rules, standing: Standing) -> Bool {
   if rules.max_skips is some(most) { standing.skips <= most } else { true }
 }
 
-// The standing after some met periods with no miss between them.
-internal spec fn on_many_met(rules: Rules, before: Standing, count: Int) -> Standing {
+// The standing after some met periods of one kind, with no miss between them.
+internal spec fn on_many_met(
+  rules: Rules,
+  before: Standing,
+  count: Int,
+  is_rest: Bool,
+) -> Standing {
   decreases max(count, 0)
 
-  if count <= 0 { before } else { on_met(rules, on_many_met(rules, before, count - 1)) }
+  if count <= 0 { return before }
+  on_met(rules, on_many_met(rules, before, count - 1, is_rest), is_rest)
 }
 
 // All that was done in a period, with no regard to when or in what order it was reported.

@@ -1,7 +1,9 @@
 // Why the code may take whole stretches of periods at once, where the definition takes one at a
 // time.
 
-import ./definition { Standing, is_sound, on_many_met, on_missed, replay, rests_in, work_count }
+import ./definition {
+  Standing, is_sound, on_many_met, on_met, on_missed, replay, rests_in, work_count,
+}
 import ./rules { Rules }
 
 // A closed stretch in which nothing was met counts as one gap of all its work periods.
@@ -27,7 +29,7 @@ internal proof fn quiet_stretch(
   }
 }
 
-// Among open periods, all that matters is how many were met.
+// Among open periods, all that matters is how many were met, and whether those were all rest.
 internal proof fn open_stretch(
   rules: Rules,
   start: Standing,
@@ -39,11 +41,31 @@ internal proof fn open_stretch(
     period >= first_open and met.count(other => other == period) == 1
   }
 
-  claim replay(rules, start, met, first_open, first_open, to)
-    == on_many_met(rules, start, met.count(period => period < to))
+  claim replay(rules, start, met, first_open, first_open, to) == on_many_met(
+    rules,
+    start,
+    met.count(period => period < to),
+    met.all(period => period >= to or rests_in(rules, period)),
+  )
   decreases max(to - first_open, 0)
 
-  if first_open < to { open_stretch(rules, start, met, first_open, to - 1) }
+  if first_open < to {
+    open_stretch(rules, start, met, first_open, to - 1)
+    rest_leaves_as_many_spare(rules, start, met.count(period => period < to - 1))
+  }
+}
+
+// Met rest periods differ from met work periods only in that the gap is still to be paid for.
+proof fn rest_leaves_as_many_spare(rules: Rules, start: Standing, count: Int) {
+  spec rested = on_many_met(rules, start, count, true)
+  spec worked = on_many_met(rules, start, count, false)
+  claim rested.streak == worked.streak and rested.longest == worked.longest
+  claim rested.skips - rested.gap == worked.skips - worked.gap
+  claim count <= 0 or worked.gap == 0
+
+  decreases max(count, 0)
+
+  if count > 0 { rest_leaves_as_many_spare(rules, start, count - 1) }
 }
 
 // A replay can stop at any period, and carry on from there.

@@ -13,7 +13,7 @@ part follows, saving
 import bytes { Bytes }
 import json { Json }
 import ./definition {
-  Standing, blank, met_by, needed_by, on_many_met, replay, standing_before, total_of,
+  Standing, blank, met_by, needed_by, on_many_met, replay, rests_in, standing_before, total_of,
 }
 import ./lemmas { open_stretch, quiet_stretch, replay_in_two, replays_agree }
 import ./rules as settings
@@ -42,7 +42,7 @@ pub data Status is Json {
   // The skips in hand, including those that the gap is waiting to use.
   skips: NonNegative,
 
-  // The work periods missed since the streak last grew. The next met period spends a skip on each.
+  // The misses that are still to be paid for. The next met work period spends a skip on each.
   gap: NonNegative,
 
   // What the current period still needs. It's 0 if that's met or is a rest period.
@@ -203,13 +203,15 @@ pub fn Tracker.status(self) -> Status {
 
   var tally = @closed
   met_count = @open.count((_, total) => total >= @rules.quota)
+  is_all_rest = @open.all((period, total) => total < @rules.quota or @rules.is_rest(period))
   for done in 0..met_count {
-    invariant tally.standing() == on_many_met(@rules, @closed.standing(), done)
+    invariant tally.standing() == on_many_met(@rules, @closed.standing(), done, is_all_rest)
 
-    tally = tally.after_met(@rules)
+    tally = tally.after_met(@rules, is_all_rest)
   }
 
   prove met.count(period => period < @now + 1) == met_count
+  prove met.all(period => period >= @now + 1 or rests_in(@rules, period)) == is_all_rest
   proof open_stretch(@rules, @closed.standing(), met, @first_open(), @now + 1)
 
   Status {
@@ -247,7 +249,10 @@ fn Tracker.next_due(self) -> Due? {
 
     amount = @shortfall(period)
     if amount > 0 { return Due { period, amount, can_skip: tally.can_skip(1) } }
-    if total_in(@open, period) >= @rules.quota { tally = tally.after_met(@rules) }
+    if total_in(@open, period) >= @rules.quota {
+      tally = tally.after_met(@rules, @rules.is_rest(period))
+    }
+
     period = try period.checked_add(1)
   }
 }
@@ -297,7 +302,8 @@ fn close_periods(rules: Rules, before: Tally, progress: Progress, from: Int, to:
     }
 
     proof quiet_stretch(rules, before.standing(), all_met, to, from, next, period)
-    tally = tally.after_missed(rules.work_between(next, period)).after_met(rules)
+    tally = tally.after_missed(rules.work_between(next, period))
+    tally = tally.after_met(rules, rules.is_rest(period))
     next = period + 1
   }
 

@@ -42,6 +42,32 @@ test "a gap runs on across rest" {
   expect play("##...#", rules).status().current == 1
 }
 
+test "meeting the quota in a rest period spends no skip" {
+  rules = Rules { pattern: [:work, :work, :work, :rest], skip_every: 2 }
+  expect play("##..", rules).status() is Status { current: 2, skips: 1, gap: 1, .. }
+  expect play("##.#", rules).status() is Status { current: 3, skips: 1, gap: 1, .. }
+
+  // The gap runs on, so the skip is kept if another miss makes it too wide.
+  expect play("##.#..", rules).status() is Status { current: 0, longest: 3, skips: 1, .. }
+
+  // This spends the skip, and earns another.
+  expect play("##.##", rules).status() is Status { current: 4, skips: 1, gap: 0, .. }
+}
+
+test "a late report for a rest period doesn't forfeit a skip" {
+  rules = Rules {
+    pattern: [:work, :work, :work, :work, :rest],
+    skip_every: 2,
+    max_skips: 1,
+    allowance: 1,
+  }
+
+  var tracker = play("###..#", rules)
+  expect tracker.status() is Status { current: 4, skips: 1, gap: 0, .. }
+  tracker.record(Activity { period: 4 })
+  expect tracker.status() is Status { current: 5, skips: 1, gap: 0, .. }
+}
+
 test "a late report saves the streak and the skip" {
   rules = Rules { skip_every: 2, allowance: 1 }
   var tracker = play("##.#", rules)

@@ -8,24 +8,32 @@ internal data Tally {
   longest: NonNegative = 0,
   skips: NonNegative = 0,
 
-  // The work periods missed since the streak last grew. Their skips stay in hand until a met period
-  // ends the gap, because only then is it known that they cover all of it.
+  // The missed work periods that are still to be paid for. Their skips stay in hand until a met
+  // work period ends the gap, because only then is it known that they cover all of it.
   gap: NonNegative = 0,
 } where streak <= longest and gap <= skips and (streak > 0 or gap == 0)
 
-// Pays for the gap, if there's one, and adds a period to the streak.
-internal fn Tally.after_met(self, rules: Rules) -> Tally {
-  claim result.standing() == on_met(rules, @standing())
+// Adds a period to the streak. A work period pays for the gap, and a rest period leaves it waiting.
+internal fn Tally.after_met(self, rules: Rules, is_rest: Bool) -> Tally {
+  claim result.standing() == on_met(rules, @standing(), is_rest)
 
-  // A skip is never lost, except one for each miss in the gap.
+  // A skip is never lost, except one for each miss in the gap, and never in a rest period.
   claim result.skips >= @skips - @gap
+  claim if is_rest { result.skips >= @skips } else { result.gap == 0 }
 
+  // The gap's skips take up no room, so working in a rest period can't forfeit a skip that a work
+  // period would have kept. If the hand is full, the new one takes a miss off the gap.
   streak = one_more(@streak)
-  left = @skips - @gap
+  spare = with_earned(rules, streak, @skips - @gap)
+  skips = if is_rest { with_earned(rules, streak, @skips) } else { spare }
+  Tally { streak, longest: max(@longest, streak), skips, gap: skips - spare }
+}
+
+// Adds the skip that a streak of this length earns, if there's one and it fits.
+fn with_earned(rules: Rules, streak: Int, skips: NonNegative) -> NonNegative {
   is_earned = rules.skip_every is some(interval) and streak % interval == 0
-  is_full = rules.max_skips is some(most) and left >= most
-  skips = if is_earned and not is_full { one_more(left) } else { left }
-  Tally { streak, longest: max(@longest, streak), skips, gap: 0 }
+  is_full = rules.max_skips is some(most) and skips >= most
+  if is_earned and not is_full { one_more(skips) } else { skips }
 }
 
 // Each step of a count takes a recorded activity, so no real history gets to the end of an Int.

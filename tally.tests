@@ -1,10 +1,10 @@
 const earning = Rules { skip_every: 2, max_skips: 3 }
 
-// Plays periods in order, where # is met and . is missed.
+// Plays periods in order, where # is met, r is a rest period that's met, and . is missed.
 fn play(periods: Str, rules: Rules = earning) -> Tally {
   var tally = Tally {}
   for mark in periods.bytes {
-    tally = if mark == '#' { tally.after_met(rules) } else { tally.after_missed(1) }
+    tally = if mark == '.' { tally.after_missed(1) } else { tally.after_met(rules, mark == 'r') }
   }
 
   tally
@@ -37,6 +37,18 @@ test "a skip can't cover the gap before the period that earns it" {
 
 test "a skip that's spent makes room for one that the same period earns" {
   expect play("###.#", Rules { ..earning, max_skips: 1 }).skips == 1
+}
+
+test "a met rest period leaves the gap for the next met work period" {
+  expect play("##.r") == Tally { streak: 3, longest: 3, skips: 1, gap: 1 }
+  expect play("##.rr") == Tally { streak: 4, longest: 4, skips: 2, gap: 1 }
+  expect play("##.rr#") == Tally { streak: 5, longest: 5, skips: 1 }
+}
+
+test "a skip that's earned in rest with a full hand takes a miss off the gap" {
+  rules = Rules { ..earning, max_skips: 1 }
+  expect play("###.r", rules) == Tally { streak: 4, longest: 4, skips: 1, gap: 0 }
+  expect play("###r", rules) == Tally { streak: 4, longest: 4, skips: 1, gap: 0 }
 }
 
 test "misses count the same together as one at a time" (tally: Tally, count: u8) {

@@ -18,10 +18,12 @@ fn Model.is_met(self, period: Int) -> Bool { @total(period) >= @rules.quota }
 
 fn Model.is_closed(self, period: Int) -> Bool { @now - period > @rules.allowance }
 
-fn Model.is_due(self, period: Int) -> Bool {
+fn Model.is_work(self, period: Int) -> Bool {
   size = @rules.pattern.size
-  not @is_met(period) and (size == 0 or @rules.pattern[(period % size + size) % size] == :work)
+  size == 0 or @rules.pattern[(period % size + size) % size] == :work
 }
+
+fn Model.is_due(self, period: Int) -> Bool { not @is_met(period) and @is_work(period) }
 
 fn Model.needed_in(self, period: Int) -> Int? {
   if @is_closed(period) { return none }
@@ -39,18 +41,25 @@ fn Model.count(self, last: Int) -> Count {
     if not @is_met(period) { continue }
 
     if current > 0 and gap <= skips {
-      skips -= gap
       current += 1
     } else {
       began = period
       current = 1
+      gap = 0
     }
 
-    gap = 0
+    if @is_work(period) {
+      skips -= gap
+      gap = 0
+    }
+
     longest = max(longest, current)
     if @rules.skip_every is some(interval) and current % interval == 0 { skips += 1 }
 
-    if @rules.max_skips is some(most) { skips = min(skips, most) }
+    if @rules.max_skips is some(most) and skips > most {
+      skips = most
+      gap = max(gap - 1, 0)
+    }
   }
 
   if current > 0 and gap <= skips { return Count { current, began, longest, skips, gap } }
