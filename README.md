@@ -63,7 +63,9 @@ A number that's out of range panics, so check one from a user with `Positive.of(
 | `needed` | What the current period still needs. |
 | `next_due` | The first work period that the streak needs and that's still short, the `amount` that it lacks, and whether you `can_skip` it. |
 
-The status passes over an open period that's short. So if yesterday is short and today is met, today extends the streak, and that's revised if yesterday closes with no skip to cover it. **Base awards on `confirmed_longest`,** which never goes down.
+`current` and `longest` pass over an open period that's short. So if yesterday is short and today is met, today extends the streak, and that's revised if yesterday closes with no skip to cover it. **Base awards on `confirmed_longest`,** which never goes down.
+
+`skips` and `gap` wait for such a period. Today neither earns nor spends a skip until yesterday is met or closes.
 
 To save a tracker, use `json.encode` or `bytes.encode`. It holds only a tally and the open periods, so its size doesn't grow with its history. `advance` and `status` take longer with a longer pattern or more open periods that have activity, but not with a longer jump.
 

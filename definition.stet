@@ -90,6 +90,9 @@ internal spec fn on_many_met(
   count: Int,
   is_rest: Bool,
 ) -> Standing {
+  claim result.streak == before.streak + max(count, 0)
+  claim result.longest
+    == if count <= 0 { before.longest } else { max(before.longest, result.streak) }
   decreases max(count, 0)
 
   if count <= 0 { return before }
@@ -115,6 +118,38 @@ internal spec fn met_by(rules: Rules, history: [Activity]) -> [Int] {
 // The standing after every period before `to`, as it's seen from the period `now`.
 internal spec fn standing_before(rules: Rules, history: [Activity], now: Int, to: Int) -> Standing {
   replay(rules, blank(), met_by(rules, history), now - rules.allowance, Int.min_value(), to)
+}
+
+// The first work period in from..to that isn't met, or `to` if there's none.
+internal spec fn first_short_in(rules: Rules, met: [Int], from: Int, to: Int) -> Int {
+  claim min(from, to) <= result <= to
+  claim result == to or not (met.has(result) or rests_in(rules, result))
+  claim every period in from..result { met.has(period) or rests_in(rules, period) }
+  decreases max(to - from, 0)
+
+  if to <= from { return to }
+  if met.has(from) or rests_in(rules, from) {
+    first_short_in(rules, met, from + 1, to)
+  } else {
+    from
+  }
+}
+
+// Skips are counted only up to here, the first open work period that's short. What comes after it
+// depends on whether it's met in time.
+internal spec fn settled_until(rules: Rules, history: [Activity], now: Int) -> Int {
+  first_open = max(now - rules.allowance, Int.min_value())
+  first_short_in(rules, met_by(rules, history), first_open, now + 1)
+}
+
+// What the status says in the period `now`.
+internal spec fn reported(rules: Rules, history: [Activity], now: Int) -> Standing {
+  settled = standing_before(rules, history, now, settled_until(rules, history, now))
+  Standing {
+    ..standing_before(rules, history, now, now + 1),
+    skips: settled.skips,
+    gap: settled.gap,
+  }
 }
 
 // What a period lacks of the quota, unless it's a rest period.

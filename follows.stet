@@ -25,6 +25,14 @@ spec fn met_in(progress: Progress, quota: Int) -> [Int] {
   progress.entry_list().filter(entry => entry.value >= quota).map(entry => entry.key)
 }
 
+// The open periods that are met.
+internal spec fn Tracker.met(self) -> [Int] { met_in(@open, @rules.quota) }
+
+// The standing after the closed periods, and the open ones before `to`.
+internal spec fn Tracker.standing_at(self, to: Int) -> Standing {
+  replay(@rules, @closed.standing(), @met(), @first_open(), @first_open(), to)
+}
+
 internal spec fn Status.standing(self) -> Standing {
   Standing { streak: @current, longest: @longest, skips: @skips, gap: @gap }
 }
@@ -108,7 +116,7 @@ internal proof fn status_is_right(tracker: Tracker, history: [Activity]) {
   spec rules = tracker.rules
   spec now = tracker.now
   claim if tracker.status() returns status {
-    status.standing() == standing_before(rules, history, now, now + 1)
+    status.standing() == reported(rules, history, now)
       and status.confirmed_longest
         == standing_before(rules, history, now, now - rules.allowance).longest
   }
@@ -121,5 +129,9 @@ internal proof fn status_is_right(tracker: Tracker, history: [Activity]) {
     }
   }
 
-  totals_carry_on(rules, history, tracker.open, now, now, tracker.first_open(), now + 1)
+  first_open = tracker.first_open()
+  settled_to = first_short_in(rules, tracker.met(), first_open, now + 1)
+  prove settled_to == first_short_in(rules, met_by(rules, history), first_open, now + 1)
+  totals_carry_on(rules, history, tracker.open, now, now, first_open, now + 1)
+  totals_carry_on(rules, history, tracker.open, now, now, first_open, settled_to)
 }

@@ -1,7 +1,7 @@
 // The package's promises about whole runs of calls. This file is only here for its proofs, and the
 // package's users can't import it.
 
-import ./definition { blank, met_by, needed_by, standing_before, total_of }
+import ./definition { blank, met_by, needed_by, settled_until, standing_before, total_of }
 import ./lemmas { idle_stretch, replays_agree }
 import ./streaks { Activity, Rules, Status, Tracker, status_is_right }
 
@@ -53,6 +53,8 @@ pub fn late_is_as_good_as_timely(
   proof status_is_right(timely.tracker, timely.taken)
   proof status_is_right(late.tracker, late.taken)
   prove if is_same_activity { is_same_standing(a, b) } by {
+    prove settled_until(rules, timely.taken, now) == settled_until(rules, late.taken, now)
+    same_totals(rules, timely.taken, late.taken, now, settled_until(rules, late.taken, now))
     same_totals(rules, timely.taken, late.taken, now, now + 1)
     same_totals(rules, timely.taken, late.taken, now, now - rules.allowance)
   }
@@ -81,6 +83,22 @@ pub fn waiting_is_safe(rules: Rules, start: Int, calls: [Call], to: Int) -> Proo
     met = met_by(rules, taken)
     replays_agree(rules, blank(), met, edge, met, to - rules.allowance, Int.min_value(), to + 1)
     idle_stretch(rules, blank(), met, edge, Int.min_value(), tracker.now + 1, to + 1)
+
+    // The skips are counted as far as before, or further only by periods with no activity.
+    settled = settled_until(rules, taken, tracker.now)
+    settled_later = settled_until(rules, taken, to)
+    replays_agree(
+      rules,
+      blank(),
+      met,
+      edge,
+      met,
+      to - rules.allowance,
+      Int.min_value(),
+      settled_later,
+    )
+    prove settled_later == settled or tracker.now < settled <= settled_later
+    idle_stretch(rules, blank(), met, edge, Int.min_value(), settled, settled_later)
   }
 
   proof_only(if is_nothing_missed { after.standing() == before.standing() } else { true })

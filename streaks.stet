@@ -13,11 +13,12 @@ part follows, saving
 import bytes { Bytes }
 import json { Json }
 import ./definition {
-  Standing, blank, met_by, needed_by, on_many_met, replay, rests_in, standing_before, total_of,
+  Standing, blank, first_short_in, met_by, needed_by, on_many_met, replay, reported, rests_in,
+  standing_before, total_of,
 }
 import ./lemmas { open_stretch, quiet_stretch, replay_in_two, replays_agree }
 import ./rules as settings
-import ./tally { Tally }
+import ./tally { Tally, add_counts }
 
 pub type Rules = settings.Rules
 pub type PeriodKind = settings.PeriodKind
@@ -27,8 +28,9 @@ pub type NonNegative = settings.NonNegative
 // An amount that was done in a period. The amounts for one period add up.
 pub data Activity is Json, Bytes { period: Int, amount: Int = 1 }
 
-// The standing so far. It passes over open periods that are short of the quota, so all but
-// `confirmed_longest` can be revised when one of those is met or closes.
+// The standing so far. `current` and `longest` pass over open periods that are short of the quota,
+// so they can be revised when one of those closes. `skips` and `gap` stop at the first open work
+// period that's short, so a skip is never shown as earned or spent and then taken back.
 pub data Status is Json {
   // The met periods in the current streak.
   current: NonNegative,
@@ -184,9 +186,10 @@ pub fn Tracker.advance(edit self, to: Int) fails WentBack {
 }
 
 pub fn Tracker.status(self) -> Status {
-  spec met = met_in(@open, @rules.quota)
-  claim result.standing()
-    == replay(@rules, @closed.standing(), met, @first_open(), @first_open(), @now + 1)
+  spec hoped = @standing_at(@now + 1)
+  spec kept = @standing_at(first_short_in(@rules, @met(), @first_open(), @now + 1))
+  claim result.current == hoped.streak and result.longest == hoped.longest
+  claim result.skips == kept.skips and result.gap == kept.gap
   claim result.confirmed_longest == @closed.longest
   claim if @rules.max_skips is some(most) { result.skips <= most }
   claim result.needed == @needed_in(@now)
@@ -195,33 +198,33 @@ pub fn Tracker.status(self) -> Status {
   // No period that could break the streak comes before the one that's due.
   claim every period: Int {
     if period <= Int.max_value() and @needed_in(period) is some(amount) and amount > 0 {
-      if @closed.streak > 0 or period >= @now or met.any(earlier => earlier < period) {
+      if @closed.streak > 0 or period >= @now or @met().any(earlier => earlier < period) {
         result.next_due is some(due) and due.period <= period
       }
     }
   }
 
-  var tally = @closed
+  settled = @walk_from(@first_open())
+  at_stake = @first_at_stake()
+  due = if at_stake == @first_open() { settled } else { @walk_from(at_stake) }
   met_count = @open.count((_, total) => total >= @rules.quota)
-  is_all_rest = @open.all((period, total) => total < @rules.quota or @rules.is_rest(period))
-  for done in 0..met_count {
-    invariant tally.standing() == on_many_met(@rules, @closed.standing(), done, is_all_rest)
+  current = add_counts(@closed.streak, met_count)
 
-    tally = tally.after_met(@rules, is_all_rest)
-  }
-
-  prove met.count(period => period < @now + 1) == met_count
-  prove met.all(period => period >= @now + 1 or rests_in(@rules, period)) == is_all_rest
-  proof open_stretch(@rules, @closed.standing(), met, @first_open(), @now + 1)
+  prove @met().count(period => period < @now + 1) == met_count
+  proof open_stretch(@rules, @closed.standing(), @met(), @first_open(), @now + 1)
 
   Status {
-    current: tally.streak,
-    longest: tally.longest,
+    current,
+    longest: max(@closed.longest, current),
     confirmed_longest: @closed.longest,
-    skips: tally.skips,
-    gap: tally.gap,
+    skips: settled.tally.skips,
+    gap: settled.tally.gap,
     needed: @shortfall(@now),
-    next_due: @next_due(),
+    next_due: if due.short is some(period) {
+      Due { period, amount: @shortfall(period), can_skip: due.tally.can_skip(1) }
+    } else {
+      none
+    },
   }
 }
 
@@ -235,26 +238,59 @@ fn Tracker.shortfall(self, period: Int) -> NonNegative {
   if @rules.is_rest(period) { 0 } else { @rules.quota - total_in(@open, period) }
 }
 
-fn Tracker.next_due(self) -> Due? {
-  claim if result is some(due) { due.amount == @needed_in(due.period) }
-  claim every period in @first_at_stake()..=Int.max_value() {
-    if @shortfall(period) > 0 { result is some(due) and due.period <= period }
+// Where a walk through the periods came to one that's short, if it did, and the tally up to there.
+data Walk { short: Int?, tally: Tally }
+
+fn Tracker.walk_from(self, from: Int) -> Walk {
+  require @first_open() <= from <= @now
+
+  spec end = first_short_in(@rules, @met(), from, @now + 1)
+  claim result.short == @first_short(from)
+  claim result.tally.standing() == @standing_at(end)
+
+  short = @first_short(from)
+  prove end == min(short else @now + 1, @now + 1)
+  Walk { short, tally: @tally_through(min(short else @now, @now)) }
+}
+
+// The first work period from this one on that's short of the quota.
+fn Tracker.first_short(self, from: Int) -> Int? {
+  claim if result is some(period) { period >= from and @shortfall(period) > 0 }
+  claim every period in from..=Int.max_value() {
+    if @shortfall(period) > 0 { result is some(first) and first <= period }
   }
 
   if not @rules.has_work() { return none }
 
-  var tally = @closed, period = @first_at_stake()
-  loop {
+  var period = from
+  while @shortfall(period) == 0 {
     decreases Int.max_value() - period
-
-    amount = @shortfall(period)
-    if amount > 0 { return Due { period, amount, can_skip: tally.can_skip(1) } }
-    if total_in(@open, period) >= @rules.quota {
-      tally = tally.after_met(@rules, @rules.is_rest(period))
-    }
 
     period = try period.checked_add(1)
   }
+
+  period
+}
+
+// The closed tally, with the met open periods up to and including `last` added to it.
+fn Tracker.tally_through(self, last: Int) -> Tally {
+  claim result.standing() == @standing_at(last + 1)
+
+  quota = @rules.quota
+  met_count = @open.count((period, total) => period <= last and total >= quota)
+  is_all_rest =
+    @open.all((period, total) => period > last or total < quota or @rules.is_rest(period))
+  var tally = @closed
+  for done in 0..met_count {
+    invariant tally.standing() == on_many_met(@rules, @closed.standing(), done, is_all_rest)
+
+    tally = tally.after_met(@rules, is_all_rest)
+  }
+
+  prove @met().count(period => period < last + 1) == met_count
+  prove @met().all(period => period >= last + 1 or rests_in(@rules, period)) == is_all_rest
+  proof open_stretch(@rules, @closed.standing(), @met(), @first_open(), last + 1)
+  tally
 }
 
 // The first open period that's part of the current streak, or `now` if there's no streak.

@@ -77,6 +77,32 @@ test "a late report saves the streak and the skip" {
   expect tracker.status() is Status { current: 4, skips: 2, gap: 0, .. }
 }
 
+test "a skip isn't shown as spent while its gap can still grow" {
+  rules = Rules { skip_every: 2, allowance: 1 }
+  var tracker = play("##..#", rules)
+  expect tracker.status() is Status { current: 3, skips: 1, gap: 1, .. }
+  expect play("##..#.", rules).status() is Status { current: 1, skips: 1, gap: 0, .. }
+
+  // The late report ends the gap at one miss. That spends the skip, and period 4 earns another.
+  tracker.record(Activity { period: 3 })
+  expect tracker.status() is Status { current: 4, skips: 1, gap: 0, .. }
+}
+
+test "skips are spent together once the last miss of their gap has closed" {
+  rules = Rules { skip_every: 4, allowance: 1 }
+  expect play("########..#", rules).status() is Status { current: 9, skips: 2, gap: 1, .. }
+  expect play("########..#.", rules).status() is Status { current: 9, skips: 0, gap: 0, .. }
+}
+
+test "a skip isn't shown as earned while it hangs on an open period" {
+  rules = Rules { skip_every: 2, allowance: 1 }
+  var tracker = play("#.#", rules)
+  expect tracker.status() is Status { current: 2, skips: 0, .. }
+  expect play("#.#.", rules).status() is Status { current: 1, skips: 0, .. }
+  tracker.record(Activity { period: 1 })
+  expect tracker.status() is Status { current: 3, skips: 1, .. }
+}
+
 test "a record that hangs on an open period isn't confirmed" {
   rules = Rules { allowance: 1 }
   expect play("##.#", rules).status() is Status { current: 3, longest: 3, confirmed_longest: 2, .. }

@@ -23,7 +23,7 @@ internal fn Tally.after_met(self, rules: Rules, is_rest: Bool) -> Tally {
 
   // The gap's skips take up no room, so working in a rest period can't forfeit a skip that a work
   // period would have kept. If the hand is full, the new one takes a miss off the gap.
-  streak = one_more(@streak)
+  streak = add_counts(@streak, 1)
   spare = with_earned(rules, streak, @skips - @gap)
   skips = if is_rest { with_earned(rules, streak, @skips) } else { spare }
   Tally { streak, longest: max(@longest, streak), skips, gap: skips - spare }
@@ -33,12 +33,12 @@ internal fn Tally.after_met(self, rules: Rules, is_rest: Bool) -> Tally {
 fn with_earned(rules: Rules, streak: Int, skips: NonNegative) -> NonNegative {
   is_earned = rules.skip_every is some(interval) and streak % interval == 0
   is_full = rules.max_skips is some(most) and skips >= most
-  if is_earned and not is_full { one_more(skips) } else { skips }
+  if is_earned and not is_full { add_counts(skips, 1) } else { skips }
 }
 
 // Each step of a count takes a recorded activity, so no real history gets to the end of an Int.
-fn one_more(count: NonNegative) -> NonNegative {
-  count.checked_add(1) else panic("fewer than 2^63 periods have been met")
+internal fn add_counts(a: NonNegative, b: NonNegative) -> NonNegative {
+  a.checked_add(b) else panic("fewer than 2^63 periods have been met")
 }
 
 // Widens the gap by some work periods, or ends the streak if the skips can't cover them too.

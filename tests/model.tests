@@ -80,12 +80,20 @@ fn Model.next_due(self) -> Due? {
 
 fn Model.status(self) -> Status {
   count = @count(@now)
+
+  // Skips are counted as far as the first period that could still go either way.
+  var last_settled = @now
+  for period in reverse @now - @rules.allowance..=@now {
+    if @is_due(period) { last_settled = period - 1 }
+  }
+
+  settled = @count(last_settled)
   Status {
     current: count.current,
     longest: count.longest,
     confirmed_longest: @count(@now - @rules.allowance - 1).longest,
-    skips: count.skips,
-    gap: count.gap,
+    skips: settled.skips,
+    gap: settled.gap,
     needed: @needed_in(@now) else panic("the current period is open"),
     next_due: @next_due(),
   }
