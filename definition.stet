@@ -156,3 +156,13 @@ internal spec fn reported(rules: Rules, history: [Activity], now: Int) -> Standi
 internal spec fn needed_by(rules: Rules, history: [Activity], period: Int) -> Int {
   if rests_in(rules, period) { 0 } else { max(rules.quota - total_of(history, period), 0) }
 }
+
+// Whether a period still takes activity and needs some. One in the past counts only if a streak
+// leads up to it.
+internal spec fn is_due(rules: Rules, history: [Activity], now: Int, period: Int) -> Bool {
+  max(now - rules.allowance, Int.min_value()) <= period <= Int.max_value()
+    and needed_by(rules, history, period) > 0
+    and (period >= now or standing_before(rules, history, now, period).streak > 0)
+}
+
+internal spec fn survives_a_miss(standing: Standing) -> Bool { on_missed(standing, 1).streak > 0 }

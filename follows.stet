@@ -33,6 +33,11 @@ internal spec fn Tracker.standing_at(self, to: Int) -> Standing {
   replay(@rules, @closed.standing(), @met(), @first_open(), @first_open(), to)
 }
 
+// An open period is in the past and not at stake if there's no streak before it to protect.
+internal spec fn Tracker.is_at_stake(self, period: Int) -> Bool {
+  period >= @now or @closed.streak > 0 or @met().any(earlier => earlier < period)
+}
+
 internal spec fn Status.standing(self) -> Standing {
   Standing { streak: @current, longest: @longest, skips: @skips, gap: @gap }
 }
@@ -134,4 +139,57 @@ internal proof fn status_is_right(tracker: Tracker, history: [Activity]) {
   prove settled_to == first_short_in(rules, met_by(rules, history), first_open, now + 1)
   totals_carry_on(rules, history, tracker.open, now, now, first_open, now + 1)
   totals_carry_on(rules, history, tracker.open, now, now, first_open, settled_to)
+}
+
+// The period that a tracker says is due is the first one that the definition gives, and it can be
+// skipped just if the streak that leads up to it would survive a miss.
+internal proof fn next_due_is_right(tracker: Tracker, history: [Activity]) {
+  require tracker.follows(history)
+
+  spec rules = tracker.rules
+  spec now = tracker.now
+  claim if tracker.status() returns status and status.next_due is some(due) {
+    is_due(rules, history, now, due.period)
+      and due.amount == needed_by(rules, history, due.period)
+      and due.can_skip == survives_a_miss(standing_before(rules, history, now, due.period))
+  }
+
+  claim if tracker.status() returns status {
+    every period: Int {
+      if is_due(rules, history, now, period) {
+        status.next_due is some(due) and due.period <= period
+      }
+    }
+  }
+
+  status_is_right(tracker, history)
+  prove every period: Int {
+    if period >= tracker.first_open() {
+      standing_before(rules, history, now, period) == tracker.standing_at(min(period, now + 1))
+        and tracker.is_at_stake(period)
+          == (period >= now or standing_before(rules, history, now, period).streak > 0)
+    }
+  } by {
+    if period >= tracker.first_open() { standing_is_right(tracker, history, period) }
+  }
+}
+
+// A tracker's open periods give the same standing at any point as its history does.
+proof fn standing_is_right(tracker: Tracker, history: [Activity], period: Int) {
+  require tracker.follows(history), period >= tracker.first_open()
+
+  spec rules = tracker.rules
+  spec now = tracker.now
+  spec standing = standing_before(rules, history, now, period)
+  claim standing == tracker.standing_at(min(period, now + 1))
+  claim (standing.streak > 0)
+    == (tracker.closed.streak > 0 or tracker.met().any(earlier => earlier < period))
+
+  first_open = tracker.first_open()
+  start = tracker.closed.standing()
+  totals_carry_on(rules, history, tracker.open, now, now, first_open, period)
+  open_stretch(rules, start, tracker.met(), first_open, period)
+  if period > now {
+    idle_stretch(rules, start, tracker.met(), first_open, first_open, now + 1, period)
+  }
 }

@@ -1,9 +1,9 @@
 // The package's promises about whole runs of calls. This file is only here for its proofs, and the
 // package's users can't import it.
 
-import ./definition { blank, met_by, needed_by, settled_until, standing_before, total_of }
+import ./definition { blank, is_due, met_by, needed_by, settled_until, standing_before, total_of }
 import ./lemmas { idle_stretch, replays_agree }
-import ./streaks { Activity, Rules, Status, Tracker, status_is_right }
+import ./streaks { Activity, Rules, Status, Tracker, next_due_is_right, status_is_right }
 
 pub type Call = record(Activity) | advance(Int)
 
@@ -32,7 +32,8 @@ pub fn run(rules: Rules, start: Int, calls: [Call]) -> Run {
 }
 
 // Two runs that took the same amounts for each period, and have reached the same period, report the
-// same standing. It doesn't matter when the amounts came, in what order, or in how many pieces.
+// same status, in every field. It doesn't matter when the amounts came, in what order, or in how
+// many pieces.
 pub fn late_is_as_good_as_timely(
   rules: Rules,
   start: Int,
@@ -52,14 +53,25 @@ pub fn late_is_as_good_as_timely(
 
   proof status_is_right(timely.tracker, timely.taken)
   proof status_is_right(late.tracker, late.taken)
-  prove if is_same_activity { is_same_standing(a, b) } by {
+  proof next_due_is_right(timely.tracker, timely.taken)
+  proof next_due_is_right(late.tracker, late.taken)
+  prove if is_same_activity { a == b } by {
     prove settled_until(rules, timely.taken, now) == settled_until(rules, late.taken, now)
     same_totals(rules, timely.taken, late.taken, now, settled_until(rules, late.taken, now))
     same_totals(rules, timely.taken, late.taken, now, now + 1)
     same_totals(rules, timely.taken, late.taken, now, now - rules.allowance)
+    if a.next_due is some(due) {
+      same_totals(rules, timely.taken, late.taken, now, due.period)
+      prove is_due(rules, late.taken, now, due.period)
+    }
+
+    if b.next_due is some(due) {
+      same_totals(rules, timely.taken, late.taken, now, due.period)
+      prove is_due(rules, timely.taken, now, due.period)
+    }
   }
 
-  proof_only(if is_same_activity { is_same_standing(a, b) } else { true })
+  proof_only(if is_same_activity { a == b } else { true })
 }
 
 // Time costs nothing unless a work period closes short. Open periods and rest periods, however
@@ -102,12 +114,6 @@ pub fn waiting_is_safe(rules: Rules, start: Int, calls: [Call], to: Int) -> Proo
   }
 
   proof_only(if is_nothing_missed { after.standing() == before.standing() } else { true })
-}
-
-spec fn is_same_standing(a: Status, b: Status) -> Bool {
-  a.standing() == b.standing()
-    and a.confirmed_longest == b.confirmed_longest
-    and a.needed == b.needed
 }
 
 proof fn same_totals(rules: Rules, a: [Activity], b: [Activity], now: Int, to: Int) {

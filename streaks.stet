@@ -13,10 +13,10 @@ part follows, saving
 import bytes { Bytes }
 import json { Json }
 import ./definition {
-  Standing, blank, first_short_in, met_by, needed_by, on_many_met, replay, reported, rests_in,
-  standing_before, total_of,
+  Standing, blank, first_short_in, is_due, met_by, needed_by, on_many_met, replay, reported,
+  rests_in, standing_before, survives_a_miss, total_of,
 }
-import ./lemmas { open_stretch, quiet_stretch, replay_in_two, replays_agree }
+import ./lemmas { idle_stretch, open_stretch, quiet_stretch, replay_in_two, replays_agree }
 import ./rules as settings
 import ./tally { Tally, add_counts }
 
@@ -193,14 +193,16 @@ pub fn Tracker.status(self) -> Status {
   claim result.confirmed_longest == @closed.longest
   claim if @rules.max_skips is some(most) { result.skips <= most }
   claim result.needed == @needed_in(@now)
-  claim if result.next_due is some(due) { due.amount == @needed_in(due.period) }
+  claim if result.next_due is some(due) {
+    @is_at_stake(due.period)
+      and due.amount == @needed_in(due.period)
+      and due.can_skip == survives_a_miss(@standing_at(min(due.period, @now + 1)))
+  }
 
   // No period that could break the streak comes before the one that's due.
   claim every period: Int {
     if period <= Int.max_value() and @needed_in(period) is some(amount) and amount > 0 {
-      if @closed.streak > 0 or period >= @now or @met().any(earlier => earlier < period) {
-        result.next_due is some(due) and due.period <= period
-      }
+      if @is_at_stake(period) { result.next_due is some(due) and due.period <= period }
     }
   }
 
@@ -297,7 +299,8 @@ fn Tracker.tally_through(self, last: Int) -> Tally {
 fn Tracker.first_at_stake(self) -> Int {
   claim @first_open() <= result <= @now
   claim if @closed.streak > 0 { result == @first_open() }
-  claim every period in met_in(@open, @rules.quota) { result <= period }
+  claim every period in @met() { result <= period }
+  claim @closed.streak > 0 or result == @now or @met().has(result)
 
   if @closed.streak > 0 { return @first_open() }
   met_periods(@open, @rules.quota, @first_open(), @now).first() else @now
