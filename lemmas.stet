@@ -2,7 +2,7 @@
 // time.
 
 import ./definition {
-  Standing, is_sound, on_many_met, on_met, on_missed, replay, rests_in, work_count,
+  Standing, blank, is_sound, on_many_met, on_met, on_missed, replay, rests_in, work_count,
 }
 import ./rules { Rules }
 
@@ -136,5 +136,79 @@ internal proof fn idle_stretch(
 
   if idle_from < to {
     idle_stretch(rules, start, met, first_open, from, idle_from, to - 1)
+  }
+}
+
+// Open periods add as much to a streak whatever became of the periods before them.
+internal proof fn open_periods_add_alike(
+  rules: Rules,
+  met: [Int],
+  a_open: Int,
+  b_open: Int,
+  from: Int,
+  middle: Int,
+  to: Int,
+) {
+  require a_open <= middle, b_open <= middle, from <= middle <= to
+  claim replay(rules, blank(), met, a_open, from, to).streak
+      - replay(rules, blank(), met, a_open, from, middle).streak
+    == replay(rules, blank(), met, b_open, from, to).streak
+      - replay(rules, blank(), met, b_open, from, middle).streak
+  decreases to - middle
+
+  if middle < to {
+    open_periods_add_alike(rules, met, a_open, b_open, from, middle, to - 1)
+  }
+}
+
+// Closing periods changes nothing if those that are short have no streak leading up to them.
+internal proof fn closing_is_harmless(
+  rules: Rules,
+  met: [Int],
+  a_open: Int,
+  b_open: Int,
+  from: Int,
+  to: Int,
+) {
+  require a_open <= b_open
+  require every period in max(from, a_open)..min(to, b_open) {
+    met.has(period)
+      or rests_in(rules, period)
+      or replay(rules, blank(), met, a_open, from, period).streak == 0
+  }
+
+  claim replay(rules, blank(), met, a_open, from, to)
+    == replay(rules, blank(), met, b_open, from, to)
+  decreases max(to - from, 0)
+
+  if from < to {
+    closing_is_harmless(rules, met, a_open, b_open, from, to - 1)
+  }
+}
+
+// Open periods take nothing from a streak. All that they take from the skips is the gap before
+// them, whole, and only if a work period among them is met.
+internal proof fn open_periods_cost_only_the_gap(
+  rules: Rules,
+  met: [Int],
+  first_open: Int,
+  from: Int,
+  middle: Int,
+  to: Int,
+) {
+  require first_open <= middle, from <= middle <= to
+
+  spec before = replay(rules, blank(), met, first_open, from, middle)
+  spec after = replay(rules, blank(), met, first_open, from, to)
+  claim after.streak >= before.streak and after.gap <= before.gap
+  claim after.skips - after.gap >= before.skips - before.gap
+  claim if after.skips < before.skips {
+    after.gap == 0 and any period in middle..to { met.has(period) and not rests_in(rules, period) }
+  }
+
+  decreases to - middle
+
+  if middle < to {
+    open_periods_cost_only_the_gap(rules, met, first_open, from, middle, to - 1)
   }
 }

@@ -2,7 +2,10 @@
 // package's users can't import it.
 
 import ./definition { blank, is_due, met_by, needed_by, settled_until, standing_before, total_of }
-import ./lemmas { idle_stretch, replays_agree }
+import ./lemmas {
+  closing_is_harmless, idle_stretch, open_periods_add_alike, open_periods_cost_only_the_gap,
+  replays_agree,
+}
 import ./streaks { Activity, Rules, Status, Tracker, next_due_is_right, status_is_right }
 
 pub type Call = record(Activity) | advance(Int)
@@ -114,6 +117,56 @@ pub fn waiting_is_safe(rules: Rules, start: Int, calls: [Call], to: Int) -> Proo
   }
 
   proof_only(if is_nothing_missed { after.standing() == before.standing() } else { true })
+}
+
+// `next_due` can be relied on. With no more activity, the streak is whole for as long as the due
+// period is open, and it's still whole when that closes if, and only if, `can_skip` said so.
+pub fn a_day_off_goes_as_promised(
+  rules: Rules,
+  start: Int,
+  calls: [Call],
+  to: Int,
+) -> ProofOnly<Bool> {
+  claim result
+
+  Run { tracker, taken } = run(rules, start, calls)
+  before = tracker.status()
+  due = before.next_due else return proof_only(true)
+  var later = copy tracker
+  later.advance(to) catch _ { return proof_only(to < tracker.now) }
+  after = later.status()
+  spec first_open = to - rules.allowance
+  spec is_kept = if first_open <= due.period {
+    after.current == before.current
+  } else if first_open == due.period + 1 {
+    due.can_skip == (before.current > 0 and after.current == before.current)
+  } else {
+    true
+  }
+
+  proof status_is_right(tracker, taken)
+  proof status_is_right(later, taken)
+  proof next_due_is_right(tracker, taken)
+  prove if first_open <= due.period + 1 { is_kept } by {
+    met = met_by(rules, taken)
+    edge = tracker.now - rules.allowance
+    dawn = Int.min_value()
+    prove every period in dawn..due.period { not is_due(rules, taken, tracker.now, period) }
+    idle_stretch(rules, blank(), met, edge, dawn, tracker.now + 1, to + 1)
+    if first_open <= due.period {
+      closing_is_harmless(rules, met, edge, first_open, dawn, to + 1)
+    } else {
+      closing_is_harmless(rules, met, edge, first_open, dawn, due.period)
+      open_periods_add_alike(rules, met, edge, first_open, dawn, first_open, to + 1)
+      if due.period >= tracker.now {
+        idle_stretch(rules, blank(), met, edge, dawn, due.period, to + 1)
+      } else {
+        open_periods_cost_only_the_gap(rules, met, edge, dawn, due.period, to + 1)
+      }
+    }
+  }
+
+  proof_only(is_kept)
 }
 
 proof fn same_totals(rules: Rules, a: [Activity], b: [Activity], now: Int, to: Int) {
