@@ -212,3 +212,31 @@ internal proof fn open_periods_cost_only_the_gap(
     open_periods_cost_only_the_gap(rules, met, first_open, from, middle, to - 1)
   }
 }
+
+// Meeting one more open period adds one to the streak. If it's a rest period, that's just as if it
+// had come after all the others.
+internal proof fn one_more_met(
+  rules: Rules,
+  met: [Int],
+  more: [Int],
+  extra: Int,
+  first_open: Int,
+  from: Int,
+  to: Int,
+) {
+  require first_open <= extra, from <= extra < to, not met.has(extra)
+  require every period in from..to { more.has(period) == (met.has(period) or period == extra) }
+
+  spec before = replay(rules, blank(), met, first_open, from, to)
+  spec after = replay(rules, blank(), more, first_open, from, to)
+  claim after.streak == before.streak + 1 and after.longest >= before.longest
+  claim if rests_in(rules, extra) { after == on_met(rules, before, true) }
+
+  decreases to - extra
+
+  if extra < to - 1 {
+    one_more_met(rules, met, more, extra, first_open, from, to - 1)
+  } else {
+    replays_agree(rules, blank(), met, first_open, more, first_open, from, extra)
+  }
+}

@@ -1,10 +1,12 @@
 // The package's promises about whole runs of calls. This file is only here for its proofs, and the
 // package's users can't import it.
 
-import ./definition { blank, is_due, met_by, needed_by, settled_until, standing_before, total_of }
+import ./definition {
+  blank, is_due, met_by, needed_by, rests_in, settled_until, standing_before, total_of,
+}
 import ./lemmas {
-  closing_is_harmless, idle_stretch, open_periods_add_alike, open_periods_cost_only_the_gap,
-  replays_agree,
+  closing_is_harmless, idle_stretch, one_more_met, open_periods_add_alike,
+  open_periods_cost_only_the_gap, replays_agree,
 }
 import ./streaks { Activity, Rules, Status, Tracker, next_due_is_right, status_is_right }
 
@@ -167,6 +169,145 @@ pub fn a_day_off_goes_as_promised(
   }
 
   proof_only(is_kept)
+}
+
+// Reporting activity never sets the streak or the record back. It spends skips only on a whole gap,
+// and never for a rest period.
+pub fn reporting_is_safe(
+  rules: Rules,
+  start: Int,
+  calls: [Call],
+  activity: Activity,
+) -> ProofOnly<Bool> {
+  claim result
+
+  Run { tracker, taken } = run(rules, start, calls)
+  var later = copy tracker
+  later.record(activity) catch _ { return proof_only(later == tracker) }
+  before = tracker.status()
+  after = later.status()
+  spec now = tracker.now
+  spec history = taken + [activity]
+  spec is_safe = after.current >= before.current
+    and after.longest >= before.longest
+    and after.confirmed_longest == before.confirmed_longest
+    and after.gap <= before.gap
+    and if after.skips < before.skips {
+      not rests_in(rules, activity.period)
+        and paid_for_whole_gap(before, after, misses: before.gap)
+        and has_gap_ended(rules, history, now)
+    } else {
+      true
+    }
+
+  proof status_is_right(tracker, taken)
+  proof status_is_right(later, history)
+  prove is_safe by {
+    met = met_by(rules, taken)
+    more = met_by(rules, history)
+    edge = now - rules.allowance
+    dawn = Int.min_value()
+    settled = settled_until(rules, taken, now)
+    settled_later = settled_until(rules, history, now)
+    prove every period: Int {
+      total_of(history, period)
+        == total_of(taken, period) + if period == activity.period { activity.amount } else { 0 }
+    }
+
+    if met.has(activity.period) or not more.has(activity.period) {
+      prove settled_later == settled
+      replays_agree(rules, blank(), met, edge, more, edge, dawn, now + 1)
+      replays_agree(rules, blank(), met, edge, more, edge, dawn, settled)
+    } else {
+      prove edge <= activity.period <= now
+      prove every period in dawn..now + 1 {
+        more.has(period) == (met.has(period) or period == activity.period)
+      }
+
+      one_more_met(rules, met, more, activity.period, edge, dawn, now + 1)
+      open_periods_cost_only_the_gap(rules, more, edge, dawn, settled_later, now + 1)
+      open_periods_cost_only_the_gap(rules, met, edge, dawn, settled, now + 1)
+      if activity.period < settled {
+        prove settled_later == settled
+        one_more_met(rules, met, more, activity.period, edge, dawn, settled)
+      } else {
+        prove if activity.period > settled {
+          settled_later == settled
+        } else {
+          settled_later > settled
+        }
+
+        replays_agree(rules, blank(), met, edge, more, edge, dawn, settled)
+        open_periods_cost_only_the_gap(rules, more, edge, dawn, settled, settled_later)
+      }
+    }
+  }
+
+  proof_only(is_safe)
+}
+
+// As a period goes by, the streak and the skips can suffer only if a work period closes short. Then
+// skips go only on a whole gap, and they're all kept if the streak ends. A longer jump gives the
+// same status as its single periods do, by `late_is_as_good_as_timely`.
+pub fn a_miss_costs_only_a_whole_gap(rules: Rules, start: Int, calls: [Call]) -> ProofOnly<Bool> {
+  claim result
+
+  Run { tracker, taken } = run(rules, start, calls)
+  to = tracker.now.checked_add(1) else return proof_only(true)
+  var later = copy tracker
+  later.advance(to) catch _ { return proof_only(false) }
+  before = tracker.status()
+  after = later.status()
+  spec closing = tracker.now - rules.allowance
+  spec is_miss = closing >= Int.min_value() and needed_by(rules, taken, closing) > 0
+  spec is_safe = if not is_miss {
+    after.standing() == before.standing()
+  } else if after.skips < before.skips {
+    paid_for_whole_gap(before, after, misses: before.gap + 1) and has_gap_ended(rules, taken, to)
+  } else {
+    after.gap <= before.gap + 1
+      and (after.current == before.current or before.gap + 1 > before.skips)
+  }
+
+  proof status_is_right(tracker, taken)
+  proof status_is_right(later, taken)
+  prove is_safe by {
+    met = met_by(rules, taken)
+    dawn = Int.min_value()
+    settled = settled_until(rules, taken, tracker.now)
+    settled_later = settled_until(rules, taken, to)
+    idle_stretch(rules, blank(), met, closing, dawn, to, to + 1)
+    if is_miss {
+      prove settled == closing
+      replays_agree(rules, blank(), met, closing, met, closing + 1, dawn, closing)
+      open_periods_add_alike(rules, met, closing, closing + 1, dawn, closing + 1, to + 1)
+      open_periods_cost_only_the_gap(rules, met, closing + 1, dawn, closing + 1, settled_later)
+      open_periods_cost_only_the_gap(rules, met, closing, dawn, closing, to)
+    } else {
+      replays_agree(rules, blank(), met, closing, met, closing + 1, dawn, to + 1)
+      replays_agree(rules, blank(), met, closing, met, closing + 1, dawn, settled_later)
+      prove settled_later == settled or tracker.now < settled <= settled_later
+      idle_stretch(rules, blank(), met, closing, dawn, settled, settled_later)
+    }
+  }
+
+  proof_only(is_safe)
+}
+
+// The skips in hand covered every miss, no more than one went on each, and the streak goes on.
+spec fn paid_for_whole_gap(before: Status, after: Status, misses: Int) -> Bool {
+  before.skips - after.skips <= misses <= before.skips
+    and after.gap == 0
+    and after.current >= before.current > 0
+}
+
+// An open work period is met, and none before it is short. So the gap before it can't grow.
+spec fn has_gap_ended(rules: Rules, history: [Activity], now: Int) -> Bool {
+  first_open = max(now - rules.allowance, Int.min_value())
+  any last in first_open..=now {
+    not rests_in(rules, last)
+      and every period in first_open..=last { needed_by(rules, history, period) == 0 }
+  }
 }
 
 proof fn same_totals(rules: Rules, a: [Activity], b: [Activity], now: Int, to: Int) {
