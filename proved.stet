@@ -8,21 +8,29 @@ import ./lemmas {
   closing_is_harmless, idle_stretch, one_more_met, open_periods_add_alike,
   open_periods_cost_only_the_gap, replays_agree,
 }
-import ./streaks { Activity, Rules, Status, Tracker, next_due_is_right, status_is_right }
+import ./streaks { Activity, Refusal, Rules, Status, Tracker, next_due_is_right, status_is_right }
 
 pub type Call = record(Activity) | advance(Int)
 
-// A tracker, and the activity that it took.
-pub data Run { tracker: Tracker, taken: List<Activity> }
+// A tracker, and the activity that it took. The functions that return one show that it may be any
+// tracker that's new or built from a log, after any calls.
+pub type Run { tracker: Tracker, taken: List<Activity> }
+  claim @tracker.follows(@taken)
 
-// Makes any calls on a new tracker, and carries on after those that are refused.
-pub fn run(rules: Rules, start: Int, calls: [Call]) -> Run {
-  claim result.tracker.follows(result.taken) and result.tracker.rules == rules
+pub fn Run.new(rules: Rules, now: Int) -> Run { Run { tracker: Tracker(rules, now), taken: [] } }
 
-  var tracker = Tracker(rules, now: start), taken = List<Activity>()
+pub fn Run.from_history(rules: Rules, history: [Activity], now: Int) -> Run fails Refusal {
+  Run { tracker: Tracker.from_history(rules, history, now), taken: history }
+}
+
+// Makes any calls, and carries on after those that are refused.
+pub fn Run.after(take self, calls: [Call]) -> Run {
+  claim result.tracker.rules == old @tracker.rules
+
+  var tracker = @tracker, taken = @taken
   for call in calls {
     // Whatever the call, the tracker stands for exactly the activity that it has taken.
-    invariant tracker.follows(taken) and tracker.rules == rules
+    invariant tracker.follows(taken) and tracker.rules == old @tracker.rules
 
     match call {
       :record(activity) => {
@@ -36,25 +44,21 @@ pub fn run(rules: Rules, start: Int, calls: [Call]) -> Run {
   Run { tracker, taken }
 }
 
-// Two runs that took the same amounts for each period, and have reached the same period, report the
-// same status, in every field. It doesn't matter when the amounts came, in what order, or in how
-// many pieces.
-pub fn late_is_as_good_as_timely(
-  rules: Rules,
-  start: Int,
-  timely_calls: [Call],
-  late_calls: [Call],
-) -> ProofOnly<Bool> {
+// Two runs with the same rules that took the same amounts for each period, and have reached the
+// same period, report the same status, in every field. It doesn't matter when the amounts came, in
+// what order, or in how many pieces.
+pub fn late_is_as_good_as_timely(timely: Run, late: Run) -> ProofOnly<Bool> {
   claim result
 
-  timely = run(rules, start, timely_calls)
-  late = run(rules, start, late_calls)
+  spec rules = timely.tracker.rules
   now = timely.tracker.now
   a = timely.tracker.status()
   b = late.tracker.status()
-  spec is_same_activity = late.tracker.now == now and every period: Int {
-    total_of(timely.taken, period) == total_of(late.taken, period)
-  }
+  spec is_same_activity = late.tracker.rules == rules
+    and late.tracker.now == now
+    and every period: Int {
+      total_of(timely.taken, period) == total_of(late.taken, period)
+    }
 
   proof status_is_right(timely.tracker, timely.taken)
   proof status_is_right(late.tracker, late.taken)
@@ -81,10 +85,11 @@ pub fn late_is_as_good_as_timely(
 
 // Time costs nothing unless a work period closes short. Open periods and rest periods, however
 // many, leave the streak, the record and the skips as they were.
-pub fn waiting_is_safe(rules: Rules, start: Int, calls: [Call], to: Int) -> ProofOnly<Bool> {
+pub fn waiting_is_safe(run: Run, to: Int) -> ProofOnly<Bool> {
   claim result
 
-  Run { tracker, taken } = run(rules, start, calls)
+  Run { tracker, taken } = run
+  spec rules = tracker.rules
   var later = copy tracker
   later.advance(to) catch _ { return proof_only(to < tracker.now) }
   before = tracker.status()
@@ -123,15 +128,11 @@ pub fn waiting_is_safe(rules: Rules, start: Int, calls: [Call], to: Int) -> Proo
 
 // `next_due` can be relied on. With no more activity, the streak is whole for as long as the due
 // period is open, and it's still whole when that closes if, and only if, `can_skip` said so.
-pub fn a_day_off_goes_as_promised(
-  rules: Rules,
-  start: Int,
-  calls: [Call],
-  to: Int,
-) -> ProofOnly<Bool> {
+pub fn a_day_off_goes_as_promised(run: Run, to: Int) -> ProofOnly<Bool> {
   claim result
 
-  Run { tracker, taken } = run(rules, start, calls)
+  Run { tracker, taken } = run
+  spec rules = tracker.rules
   before = tracker.status()
   due = before.next_due else return proof_only(true)
   var later = copy tracker
@@ -173,15 +174,11 @@ pub fn a_day_off_goes_as_promised(
 
 // Reporting activity never sets the streak or the record back. It spends skips only on a whole gap,
 // and never for a rest period.
-pub fn reporting_is_safe(
-  rules: Rules,
-  start: Int,
-  calls: [Call],
-  activity: Activity,
-) -> ProofOnly<Bool> {
+pub fn reporting_is_safe(run: Run, activity: Activity) -> ProofOnly<Bool> {
   claim result
 
-  Run { tracker, taken } = run(rules, start, calls)
+  Run { tracker, taken } = run
+  spec rules = tracker.rules
   var later = copy tracker
   later.record(activity) catch _ { return proof_only(later == tracker) }
   before = tracker.status()
@@ -249,10 +246,11 @@ pub fn reporting_is_safe(
 // As a period goes by, the streak and the skips can suffer only if a work period closes short. Then
 // skips go only on a whole gap, and they're all kept if the streak ends. A longer jump gives the
 // same status as its single periods do, by `late_is_as_good_as_timely`.
-pub fn a_miss_costs_only_a_whole_gap(rules: Rules, start: Int, calls: [Call]) -> ProofOnly<Bool> {
+pub fn a_miss_costs_only_a_whole_gap(run: Run) -> ProofOnly<Bool> {
   claim result
 
-  Run { tracker, taken } = run(rules, start, calls)
+  Run { tracker, taken } = run
+  spec rules = tracker.rules
   to = tracker.now.checked_add(1) else return proof_only(true)
   var later = copy tracker
   later.advance(to) catch _ { return proof_only(false) }
