@@ -141,11 +141,21 @@ pub fn Tracker.from_history(take rules: Rules, history: [Activity], now: Int) ->
 }
 
 // The earliest period that activity can still be recorded for.
-pub fn Tracker.first_open(self) -> Int { @rules.first_open(@now) }
+pub fn Tracker.first_open(self) -> Int {
+  claim result == max(@now - @rules.allowance, Int.min_value())
+
+  @rules.first_open(@now)
+}
 
 // Adds activity to an open period.
 pub fn Tracker.record(edit self, activity: Activity) fails Refusal {
   claim succeeds == (activity.amount >= 0 and 0 <= @now - activity.period <= @rules.allowance)
+  claim if fails :negative_amount(amount) { amount == activity.amount < 0 }
+  claim if fails :too_early(period, now) { period == activity.period > now == @now }
+  claim if fails :too_late(period, first_open) {
+    period == activity.period < first_open == @first_open()
+  }
+
   claim if fails { identical(self, old self) }
   claim @rules == old @rules and @now == old @now and @closed == old @closed
   claim every history: List<Activity> {
