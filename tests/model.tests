@@ -204,3 +204,25 @@ test "every calendar of nine periods agrees with the model, reported as late as 
     }
   }
 }
+
+// Here met periods follow short ones that are still open, which late reports alone never give.
+test "every calendar of nine periods agrees with the model, reported on time" {
+  rules = Rules {
+    pattern: if each(false, true) { [:work, :work, :work, :rest] } else { [] },
+    skip_every: 2,
+    max_skips: each(1, 2),
+    allowance: each(1, 2),
+  }
+
+  for calendar in 0..(1 << 9) {
+    var tracker = Tracker(rules, now: 0), model = Model { rules, now: 0 }
+    for period in 0..9 {
+      record_in_both(edit tracker, edit model, Activity {
+        period,
+        amount: (calendar >> period) & 1,
+      })
+
+      advance_both(edit tracker, edit model, to: period + 1)
+    }
+  }
+}
