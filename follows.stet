@@ -162,7 +162,6 @@ internal proof fn next_due_is_right(tracker: Tracker, history: [Activity]) {
     }
   }
 
-  status_is_right(tracker, history)
   prove every period: Int {
     if period >= tracker.first_open() {
       standing_before(rules, history, now, period) == tracker.standing_at(min(period, now + 1))

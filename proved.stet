@@ -65,10 +65,11 @@ pub fn late_is_as_good_as_timely(timely: Run, late: Run) -> ProofOnly<Bool> {
   proof next_due_is_right(timely.tracker, timely.taken)
   proof next_due_is_right(late.tracker, late.taken)
   prove if is_same_activity { a == b } by {
-    prove settled_until(rules, timely.taken, now) == settled_until(rules, late.taken, now)
     same_totals(rules, timely.taken, late.taken, now, settled_until(rules, late.taken, now))
     same_totals(rules, timely.taken, late.taken, now, now + 1)
     same_totals(rules, timely.taken, late.taken, now, now - rules.allowance)
+
+    // What's due in either run is due in the other, so they pick the same first one.
     if a.next_due is some(due) {
       same_totals(rules, timely.taken, late.taken, now, due.period)
       prove is_due(rules, late.taken, now, due.period)
@@ -119,7 +120,6 @@ pub fn waiting_is_safe(run: Run, to: Int) -> ProofOnly<Bool> {
       Int.min_value(),
       settled_later,
     )
-    prove settled_later == settled or tracker.now < settled <= settled_later
     idle_stretch(rules, blank(), met, edge, Int.min_value(), settled, settled_later)
   }
 
@@ -154,8 +154,10 @@ pub fn a_day_off_goes_as_promised(run: Run, to: Int) -> ProofOnly<Bool> {
     met = met_by(rules, taken)
     edge = tracker.now - rules.allowance
     dawn = Int.min_value()
-    prove every period in dawn..due.period { not is_due(rules, taken, tracker.now, period) }
     idle_stretch(rules, blank(), met, edge, dawn, tracker.now + 1, to + 1)
+
+    // Nothing before the due period is due, so those periods close with no effect.
+    prove every period in dawn..due.period { not is_due(rules, taken, tracker.now, period) }
     if first_open <= due.period {
       closing_is_harmless(rules, met, edge, first_open, dawn, to + 1)
     } else {
@@ -216,13 +218,8 @@ pub fn reporting_is_safe(run: Run, activity: Activity) -> ProofOnly<Bool> {
       replays_agree(rules, blank(), met, edge, more, edge, dawn, now + 1)
       replays_agree(rules, blank(), met, edge, more, edge, dawn, settled)
     } else {
-      prove edge <= activity.period <= now
-      prove every period in dawn..now + 1 {
-        more.has(period) == (met.has(period) or period == activity.period)
-      }
-
+      // The period is newly met. It can only release the gap's skips if it was the first short one.
       one_more_met(rules, met, more, activity.period, edge, dawn, now + 1)
-      open_periods_cost_only_the_gap(rules, more, edge, dawn, settled_later, now + 1)
       open_periods_cost_only_the_gap(rules, met, edge, dawn, settled, now + 1)
       if activity.period < settled {
         prove settled_later == settled
@@ -276,15 +273,14 @@ pub fn a_miss_costs_only_a_whole_gap(run: Run) -> ProofOnly<Bool> {
     settled_later = settled_until(rules, taken, to)
     idle_stretch(rules, blank(), met, closing, dawn, to, to + 1)
     if is_miss {
+      // The skips were counted up to the period that closes, and now carry on from its miss.
       prove settled == closing
       replays_agree(rules, blank(), met, closing, met, closing + 1, dawn, closing)
       open_periods_add_alike(rules, met, closing, closing + 1, dawn, closing + 1, to + 1)
       open_periods_cost_only_the_gap(rules, met, closing + 1, dawn, closing + 1, settled_later)
-      open_periods_cost_only_the_gap(rules, met, closing, dawn, closing, to)
     } else {
       replays_agree(rules, blank(), met, closing, met, closing + 1, dawn, to + 1)
       replays_agree(rules, blank(), met, closing, met, closing + 1, dawn, settled_later)
-      prove settled_later == settled or tracker.now < settled <= settled_later
       idle_stretch(rules, blank(), met, closing, dawn, settled, settled_later)
     }
   }

@@ -216,13 +216,13 @@ pub fn Tracker.status(self) -> Status {
     }
   }
 
+  // With no closed streak, the period that holds up the skips may come before the one that's due.
   settled = @walk_from(@first_open())
   at_stake = @first_at_stake()
   due = if at_stake == @first_open() { settled } else { @walk_from(at_stake) }
   met_count = @open.count((_, total) => total >= @rules.quota)
   current = add_counts(@closed.streak, met_count)
 
-  prove @met().count(period => period < @now + 1) == met_count
   proof open_stretch(@rules, @closed.standing(), @met(), @first_open(), @now + 1)
 
   Status {
@@ -356,6 +356,7 @@ fn close_periods(rules: Rules, before: Tally, progress: Progress, from: Int, to:
     next = period + 1
   }
 
+  // No met period is left, so the rest is one quiet stretch.
   prove every other in met { other < next }
   prove every other in all_met {
     if from <= other < to { met.has(other) }
