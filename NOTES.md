@@ -16,6 +16,8 @@ SPEC.md leaves these open. Each has the answer that the package gives today.
 4. Reporting late, within the allowance, gives me the same result as reporting on time.
 5. My confirmed record never goes down.
 6. A call that's refused changes nothing.
+7. I never hold more skips than `max_skips`.
+8. If I'm told that I can skip a period, and report nothing more, missing it doesn't break my streak.
 
 ## Other rules
 - Activity can't be taken back. To correct it, build a new tracker from the corrected log.
@@ -23,4 +25,5 @@ SPEC.md leaves these open. Each has the answer that the package gives today.
 - A miss with no streak to protect uses no skip.
 - A skip can't cover the gap just before the period that earns it. The gap is paid for first, which makes room under `max_skips`.
 - A skip that's earned in a rest period, with a full hand and a gap waiting, isn't forfeited. It takes one miss off the gap.
+- `can_skip` goes by the activity so far, so a late report for an earlier period can change it. It counts a skip that will be in hand by then, even if `skips` doesn't show it yet.
 - With no streak, `next_due` is never before the current period. It's none if the pattern is all rest.

@@ -67,20 +67,29 @@ A number that's out of range panics, so check one from a user with `Positive.of(
 
 `skips` and `gap` wait for such a period. Today neither earns nor spends a skip until yesterday is met or closes.
 
-To save a tracker, use `json.encode` or `bytes.encode`. It holds only a tally and the open periods, so its size doesn't grow with its history. `advance` and `status` take longer with a longer pattern or more open periods that have activity, but not with a longer jump.
+To save a tracker, use `json.encode` or `bytes.encode`. Read it back with `json.decode_strict` or `bytes.try_decode`. Plain `json.decode` skips names that it doesn't know, so it takes a misspelled `skip_every` or `max_skips` for none. A saved tracker holds only a tally and the open periods, so its size doesn't grow with its history. `advance` and `status` take longer with a longer pattern or more open periods that have activity, but not with a longer jump.
 
 ## What's proved
-These hold for all rules and any series of calls on a new tracker. The first is also proved for a tracker that's built from a log.
-- The streak, both records, the skips, the gap and each period's needed amount are what you get by reading all the accepted activity one period at a time (definition.stet).
-- Those numbers depend only on each period's total and on the current period, so late activity gives the same ones as timely activity (proved.stet).
-- Time passing changes neither the streak, the record nor the skips, unless a work period closes short. So open periods and rest periods cost nothing (proved.stet).
-- A miss never takes a skip, and ends a streak exactly when the gap outgrows the skips. A met period takes no more than one skip for each miss in its gap.
-- The confirmed record never goes down.
-- `record` and `advance` refuse exactly what's described above, and a refusal changes nothing.
-- `next_due` has the right amount, and no period that could break the streak comes before it.
+These hold for all rules, and for any series of calls on a tracker that's new or built from a log.
+
+**The spec's rules,** as a caller sees them in one status and the next (proved.stet):
+- Time passing changes neither the streak, the record nor the skips, unless a work period closes short. So an open period never breaks a streak, and resting costs nothing.
+- Recording activity never lowers the streak or the record. Recording it for a rest period never lowers `skips`.
+- `skips` falls only to pay for a whole gap: the skips in hand cover every miss in it, no more than one goes on each, no open period can still widen it, and the streak goes on. A miss cuts the streak only if the gap outgrows the skips, and then none is lost. This is stated for `record` and for an `advance` by one period. A longer jump ends where its single periods would.
+- The whole status, with `next_due`, depends only on the rules, each period's total and the current period. So late activity gives the same one as timely activity.
+- With no more activity, the streak is whole for as long as the `next_due` period is open. It survives that period closing exactly when `can_skip` says so.
+
+**The numbers and the calls:**
+- Every field of the status, and each period's needed amount, is what you get by reading all the accepted activity one period at a time (definition.stet).
+- `skips` is never more than `max_skips`, and the confirmed record never goes down. Both hold for a tracker that was read back, too.
+- `record` and `advance` refuse exactly what's described above, and a refusal changes nothing. The reason that `record` gives is true.
 - Nothing overflows, and the package's one panic is for a count that passes 2^63 - 1.
+- No count above 2^62 is read back. Within that limit, turning a tracker into its saved fields and back loses nothing, and is never refused (saving.stet).
+
+## What's checked at run time
+Reading a saved tracker refuses a missing field other than `skip_every` and `max_skips`, a number that's out of range, more skips than `max_skips`, counts that contradict each other, and activity outside the open periods. It can't tell whether the numbers were really earned.
 
 ## What's only tested
-- `can_skip`, and that `next_due` isn't earlier than it needs to be. The tests compare every field with a slow model (tests/model.tests).
-- Which reason a refusal gives, and its wording.
-- That a saved tracker reads back the same. Reading one checks its ranges and that its activity is in open periods, but can't tell whether its numbers were really earned.
+- That the saved fields come back the same through JSON and bytes, that the first release's saves are still read, and that a missing or misspelled field is refused (tests/saving.tests).
+- The wording of refusals, and the details in those from `advance` and `from_history`.
+- That definition.stet means what "Rules" says above, such as when a skip is earned. The tests compare every field with a slow model that's written separately (tests/model.tests).
