@@ -54,6 +54,21 @@ test "meeting the quota in a rest period spends no skip" {
   expect play("##.##", rules).status() is Status { current: 4, skips: 1, gap: 0, .. }
 }
 
+test "a rest period that earns a skip with a full hand pays for no part of the gap" {
+  rules = Rules { pattern: [:work, :work, :work, :rest], skip_every: 1, max_skips: 1 }
+  rested = play("##.#", rules).status()
+  expect rested is Status { current: 3, skips: 1, gap: 1, .. }
+  expect rested.next_due?.can_skip == false
+
+  // Periods 2 and 4 are one gap, which one skip can't cover.
+  expect play("##.#.#", rules).status() is Status { current: 1, longest: 3, skips: 1, .. }
+}
+
+test "a streak doesn't outlast its skips when only rest periods are met" {
+  rules = Rules { pattern: [:work, :rest], skip_every: 1, max_skips: 1 }
+  expect play("##" + ".#".repeat(50), rules).status().longest == 3
+}
+
 test "a late report for a rest period doesn't forfeit a skip" {
   rules = Rules {
     pattern: [:work, :work, :work, :work, :rest],
