@@ -17,6 +17,15 @@ internal spec fn work_count(rules: Rules, from: Int, to: Int) -> Int {
   work_count(rules, from, to - 1) + if rests_in(rules, to - 1) { 0 } else { 1 }
 }
 
+// How many of the periods in from..to are among those that met the quota.
+internal spec fn count_met(met: [Int], from: Int, to: Int) -> Int {
+  claim result >= 0
+  decreases max(to - from, 0)
+
+  if to <= from { return 0 }
+  count_met(met, from, to - 1) + if met.has(to - 1) { 1 } else { 0 }
+}
+
 internal spec data Standing { streak: Int, longest: Int, skips: Int, gap: Int }
 
 internal spec fn blank() -> Standing { Standing { streak: 0, longest: 0, skips: 0, gap: 0 } }

@@ -2,7 +2,8 @@
 // time.
 
 import ./definition {
-  Standing, blank, is_sound, on_many_met, on_met, on_missed, replay, rests_in, work_count,
+  Standing, blank, count_met, is_sound, on_many_met, on_met, on_missed, replay, rests_in,
+  work_count,
 }
 import ./rules { Rules }
 
@@ -238,5 +239,51 @@ internal proof fn one_more_met(
     one_more_met(rules, met, more, extra, first_open, from, to - 1)
   } else {
     replays_agree(rules, blank(), met, first_open, more, first_open, from, extra)
+  }
+}
+
+// A streak that's longer than a stretch's met periods began before it. If no work period in the
+// stretch was met, each one of them is then in the gap.
+internal proof fn misses_stay_in_the_gap(
+  rules: Rules,
+  met: [Int],
+  first_open: Int,
+  from: Int,
+  middle: Int,
+  to: Int,
+) {
+  require from <= middle <= to
+  require every period in middle..to {
+    rests_in(rules, period) or (period < first_open and not met.has(period))
+  }
+
+  spec after = replay(rules, blank(), met, first_open, from, to)
+  claim if after.streak > count_met(met, middle, to) { after.gap >= work_count(rules, middle, to) }
+
+  decreases to - middle
+
+  if middle < to {
+    misses_stay_in_the_gap(rules, met, first_open, from, middle, to - 1)
+  }
+}
+
+// Open periods add one to the streak for each of them that's met.
+internal proof fn open_periods_add_those_met(
+  rules: Rules,
+  met: [Int],
+  first_open: Int,
+  from: Int,
+  count_from: Int,
+  middle: Int,
+  to: Int,
+) {
+  require first_open <= middle, from <= count_from <= middle <= to
+  claim replay(rules, blank(), met, first_open, from, to).streak
+      - replay(rules, blank(), met, first_open, from, middle).streak
+    == count_met(met, count_from, to) - count_met(met, count_from, middle)
+  decreases to - middle
+
+  if middle < to {
+    open_periods_add_those_met(rules, met, first_open, from, count_from, middle, to - 1)
   }
 }

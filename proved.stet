@@ -2,11 +2,12 @@
 // package's users can't import it.
 
 import ./definition {
-  blank, is_due, met_by, needed_by, rests_in, settled_until, standing_before, total_of,
+  blank, count_met, is_due, met_by, needed_by, rests_in, settled_until, standing_before, total_of,
+  work_count,
 }
 import ./lemmas {
-  closing_is_harmless, idle_stretch, one_more_met, open_periods_add_alike,
-  open_periods_cost_only_the_gap, replays_agree,
+  closing_is_harmless, idle_stretch, misses_stay_in_the_gap, one_more_met, open_periods_add_alike,
+  open_periods_add_those_met, open_periods_cost_only_the_gap, replays_agree,
 }
 import ./streaks { Activity, Refusal, Rules, Status, Tracker, next_due_is_right, status_is_right }
 
@@ -175,7 +176,7 @@ pub fn a_day_off_goes_as_promised(run: Run, to: Int) -> ProofOnly<Bool> {
 }
 
 // Reporting activity never sets the streak or the record back. It spends skips only on a whole gap,
-// and never for a rest period.
+// and for a rest period it neither spends a skip nor pays for a miss.
 pub fn reporting_is_safe(run: Run, activity: Activity) -> ProofOnly<Bool> {
   claim result
 
@@ -190,7 +191,7 @@ pub fn reporting_is_safe(run: Run, activity: Activity) -> ProofOnly<Bool> {
   spec is_safe = after.current >= before.current
     and after.longest >= before.longest
     and after.confirmed_longest == before.confirmed_longest
-    and after.gap <= before.gap
+    and (after.gap == before.gap or (after.gap == 0 and not rests_in(rules, activity.period)))
     and if after.skips < before.skips {
       not rests_in(rules, activity.period)
         and paid_for_whole_gap(before, after, misses: before.gap)
@@ -286,6 +287,34 @@ pub fn a_miss_costs_only_a_whole_gap(run: Run) -> ProofOnly<Bool> {
   }
 
   proof_only(is_safe)
+}
+
+// A streak never carries on across more misses than there are skips in hand, whatever was done in
+// the rest periods among them. The misses are counted from the calendar, and not taken from `gap`.
+pub fn the_skips_cover_every_miss(run: Run, from: Int) -> ProofOnly<Bool> {
+  claim result
+
+  Run { tracker, taken } = run
+  spec rules = tracker.rules
+  status = tracker.status()
+  spec now = tracker.now
+  spec met = met_by(rules, taken)
+  spec to = settled_until(rules, taken, now)
+
+  // No work period has been met since `from`, and the streak began before that.
+  spec is_unpaid = from <= to
+    and status.current > count_met(met, from, now + 1)
+    and every period in from..to { rests_in(rules, period) or not met.has(period) }
+  spec is_covered = work_count(rules, from, to) <= status.gap <= status.skips
+
+  proof status_is_right(tracker, taken)
+  prove if is_unpaid { is_covered } by {
+    edge = now - rules.allowance
+    misses_stay_in_the_gap(rules, met, edge, Int.min_value(), from, to)
+    open_periods_add_those_met(rules, met, edge, Int.min_value(), from, to, now + 1)
+  }
+
+  proof_only(if is_unpaid { is_covered } else { true })
 }
 
 // The skips in hand covered every miss, no more than one went on each, and the streak goes on.
