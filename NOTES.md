@@ -24,6 +24,6 @@ SPEC.md leaves these open. Each has the answer that the package gives today.
 - A new tracker takes late activity for periods before its first one, within the allowance. Those are open and short, so its first skips show only once they've closed or been met.
 - A miss with no streak to protect uses no skip.
 - A skip can't cover the gap just before the period that earns it. The gap is paid for first, which makes room under `max_skips`.
-- A skip that's earned in a rest period, with a full hand and a gap waiting, isn't forfeited. It takes one miss off the gap.
+- A skip that's earned in a rest period, with a full hand and a gap to pay for, waits for the room that paying will make. Until then it isn't in `skips` and covers no miss, and it's forfeited if the streak ends first. A save counts it in its `skips`.
 - `can_skip` goes by the activity so far, so a late report for an earlier period can change it. It counts a skip that will be in hand by then, even if `skips` doesn't show it yet.
 - With no streak, `next_due` is never before the current period. It's none if the pattern is all rest.

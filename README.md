@@ -74,8 +74,9 @@ These hold for all rules, and for any series of calls on a tracker that's new or
 
 **The spec's rules,** as a caller sees them in one status and the next (proved.stet):
 - Time passing changes neither the streak, the record nor the skips, unless a work period closes short. So an open period never breaks a streak, and resting costs nothing.
-- Recording activity never lowers the streak or the record. Recording it for a rest period never lowers `skips`.
+- Recording activity never lowers the streak or the record. Recording it for a rest period never lowers `skips` or `gap`.
 - `skips` falls only to pay for a whole gap: the skips in hand cover every miss in it, no more than one goes on each, no open period can still widen it, and the streak goes on. A miss cuts the streak only if the gap outgrows the skips, and then none is lost. This is stated for `record` and for an `advance` by one period. A longer jump ends where its single periods would.
+- A streak never carries on across more misses than there are skips in hand. Every miss since the streak's last met work period is in `gap`, whatever was done in the rest periods among them.
 - The whole status, with `next_due`, depends only on the rules, each period's total and the current period. So late activity gives the same one as timely activity.
 - With no more activity, the streak is whole for as long as the `next_due` period is open. It survives that period closing exactly when `can_skip` says so.
 
@@ -87,7 +88,7 @@ These hold for all rules, and for any series of calls on a tracker that's new or
 - No count above 2^62 is read back. Within that limit, turning a tracker into its saved fields and back loses nothing, and is never refused (saving.stet).
 
 ## What's checked at run time
-Reading a saved tracker refuses a missing field other than `skip_every` and `max_skips`, a number that's out of range, more skips than `max_skips`, counts that contradict each other, and activity outside the open periods. It can't tell whether the numbers were really earned.
+Reading a saved tracker refuses a missing field other than `skip_every` and `max_skips`, a number that's out of range, more skips than `max_skips` once the gap is paid for, a gap that's wider than `max_skips`, counts that contradict each other, and activity outside the open periods. It can't tell whether the numbers were really earned.
 
 ## What's only tested
 - That the saved fields come back the same through JSON and bytes, that the first release's saves are still read, and that a missing or misspelled field is refused (tests/saving.tests).

@@ -30,28 +30,34 @@ internal spec data Standing { streak: Int, longest: Int, skips: Int, gap: Int }
 
 internal spec fn blank() -> Standing { Standing { streak: 0, longest: 0, skips: 0, gap: 0 } }
 
+// How many of a standing's skips are in hand. Any others were earned in rest periods with the hand
+// full, and are waiting for the room that paying for the gap will make.
+internal spec fn held(rules: Rules, skips: Int) -> Int {
+  if rules.max_skips is some(most) { min(skips, most) } else { skips }
+}
+
 // A met work period ends the gap, at the cost of a skip for each miss in it, and may then earn a
-// skip. A met rest period leaves as many to spare, but takes none out of the hand.
+// skip. A met rest period leaves as many to spare, but pays for no miss.
 internal spec fn on_met(rules: Rules, before: Standing, is_rest: Bool) -> Standing {
   streak = before.streak + 1
   left = before.skips - before.gap
   earns = rules.skip_every is some(interval) and streak % interval == 0
   spare = left + if earns and has_room(rules, left) { 1 } else { 0 }
-  held = before.skips + if earns and has_room(rules, before.skips) { 1 } else { 0 }
-  skips = if is_rest { held } else { spare }
-  Standing { streak, longest: max(before.longest, streak), skips, gap: skips - spare }
+  gap = if is_rest { before.gap } else { 0 }
+  Standing { streak, longest: max(before.longest, streak), skips: spare + gap, gap }
 }
 
 spec fn has_room(rules: Rules, skips: Int) -> Bool {
   not (rules.max_skips is some(most) and skips >= most)
 }
 
-// Misses widen the gap for as long as the skips cover all of it. After that the streak is over.
-internal spec fn on_missed(before: Standing, count: Int) -> Standing {
-  if before.streak > 0 and before.gap + count <= before.skips {
+// Misses widen the gap for as long as the skips in hand cover all of it. After that the streak is
+// over, and only those are kept.
+internal spec fn on_missed(rules: Rules, before: Standing, count: Int) -> Standing {
+  if before.streak > 0 and before.gap + count <= held(rules, before.skips) {
     Standing { ..before, gap: before.gap + count }
   } else {
-    Standing { ..before, streak: 0, gap: 0 }
+    Standing { ..before, streak: 0, skips: held(rules, before.skips), gap: 0 }
   }
 }
 
@@ -64,8 +70,7 @@ internal spec fn replay(
   from: Int,
   to: Int,
 ) -> Standing {
-  claim if is_sound(start) { is_sound(result) }
-  claim if is_sound(start) and is_within_limit(rules, start) { is_within_limit(rules, result) }
+  claim if is_sound(rules, start) { is_sound(rules, result) }
   claim result.longest >= start.longest
   claim if met.is_empty() and start == blank() { result == blank() }
   decreases max(to - from, 0)
@@ -78,18 +83,16 @@ internal spec fn replay(
   } else if period >= first_open or rests_in(rules, period) {
     before
   } else {
-    on_missed(before, 1)
+    on_missed(rules, before, 1)
   }
 }
 
-internal spec fn is_sound(standing: Standing) -> Bool {
-  0 <= standing.gap <= standing.skips
+internal spec fn is_sound(rules: Rules, standing: Standing) -> Bool {
+  spare = standing.skips - standing.gap
+  0 <= standing.gap <= held(rules, standing.skips)
+    and held(rules, spare) == spare
     and standing.streak >= 0
     and (standing.streak > 0 or standing.gap == 0)
-}
-
-spec fn is_within_limit(rules: Rules, standing: Standing) -> Bool {
-  if rules.max_skips is some(most) { standing.skips <= most } else { true }
 }
 
 // The standing after some met periods of one kind, with no miss between them.
@@ -156,7 +159,7 @@ internal spec fn reported(rules: Rules, history: [Activity], now: Int) -> Standi
   settled = standing_before(rules, history, now, settled_until(rules, history, now))
   Standing {
     ..standing_before(rules, history, now, now + 1),
-    skips: settled.skips,
+    skips: held(rules, settled.skips),
     gap: settled.gap,
   }
 }
@@ -174,4 +177,6 @@ internal spec fn is_due(rules: Rules, history: [Activity], now: Int, period: Int
     and (period >= now or standing_before(rules, history, now, period).streak > 0)
 }
 
-internal spec fn survives_a_miss(standing: Standing) -> Bool { on_missed(standing, 1).streak > 0 }
+internal spec fn survives_a_miss(rules: Rules, standing: Standing) -> Bool {
+  on_missed(rules, standing, 1).streak > 0
+}

@@ -22,6 +22,8 @@ spec fn met_in(progress: Progress, quota: Int) -> [Int] {
     result.has(period) == (progress.get(period) is some(total) and total >= quota)
   }
 
+  claim every period in result { result.count(other => other == period) == 1 }
+
   progress.entry_list().filter(entry => entry.value >= quota).map(entry => entry.key)
 }
 
@@ -151,7 +153,7 @@ internal proof fn next_due_is_right(tracker: Tracker, history: [Activity]) {
   claim if tracker.status() returns status and status.next_due is some(due) {
     is_due(rules, history, now, due.period)
       and due.amount == needed_by(rules, history, due.period)
-      and due.can_skip == survives_a_miss(standing_before(rules, history, now, due.period))
+      and due.can_skip == survives_a_miss(rules, standing_before(rules, history, now, due.period))
   }
 
   claim if tracker.status() returns status {

@@ -17,9 +17,10 @@ internal proof fn quiet_stretch(
   quiet_from: Int,
   to: Int,
 ) {
-  require is_sound(start), from <= quiet_from <= to <= first_open
+  require is_sound(rules, start), from <= quiet_from <= to <= first_open
   require every period in met { period < quiet_from or period >= to }
   claim replay(rules, start, met, first_open, from, to) == on_missed(
+    rules,
     replay(rules, start, met, first_open, from, quiet_from),
     work_count(rules, quiet_from, to),
   )
@@ -52,6 +53,12 @@ internal proof fn open_stretch(
 
   if first_open < to {
     open_stretch(rules, start, met, first_open, to - 1)
+    prove met.count(period => period < to)
+      == met.count(period => period < to - 1) + met.count(other => other == to - 1)
+    prove met.count(other => other == to - 1) == if met.has(to - 1) { 1 } else { 0 }
+    prove met.all(period => period >= to or rests_in(rules, period))
+      == (met.all(period => period >= to - 1 or rests_in(rules, period))
+        and (not met.has(to - 1) or rests_in(rules, to - 1)))
     rest_leaves_as_many_spare(rules, start, met.count(period => period < to - 1))
   }
 }
@@ -201,7 +208,7 @@ internal proof fn open_periods_cost_only_the_gap(
 
   spec before = replay(rules, blank(), met, first_open, from, middle)
   spec after = replay(rules, blank(), met, first_open, from, to)
-  claim after.streak >= before.streak and after.gap <= before.gap
+  claim after.streak >= before.streak and (after.gap == before.gap or after.gap == 0)
   claim after.skips - after.gap >= before.skips - before.gap
   claim if after.skips < before.skips {
     after.gap == 0 and any period in middle..to { met.has(period) and not rests_in(rules, period) }

@@ -19,7 +19,8 @@ pub data Rules is Json {
   // A skip is earned whenever the streak reaches a multiple of this. With none, no skip is earned.
   skip_every: Positive? = none,
 
-  // A skip that's earned with this many in hand is forfeited. With none, there's no limit.
+  // A skip that's earned with this many in hand is forfeited, unless paying for a gap makes room
+  // for it. With none, there's no limit.
   max_skips: NonNegative? = none,
 
   // How many periods late activity may be reported. A period stays open until that has passed.

@@ -45,7 +45,9 @@ pub Tracker is StandIn {
 
     if longest > max_saved_count or skips > max_saved_count { return none }
     if streak > longest or gap > skips or (streak == 0 and gap > 0) { return none }
-    if max_skips is some(most) and skips > most { return none }
+
+    // Beyond a full hand, one skip may be waiting for each miss in the gap.
+    if max_skips is some(most) and (gap > most or skips - gap > most) { return none }
     if open.any((period, total) => period < first_open or period > now or total > quota) {
       return none
     }

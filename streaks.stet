@@ -13,8 +13,8 @@ part follows, saving
 import bytes { Bytes }
 import json { Json }
 import ./definition {
-  Standing, blank, first_short_in, is_due, met_by, needed_by, on_many_met, replay, reported,
-  rests_in, standing_before, survives_a_miss, total_of,
+  Standing, blank, first_short_in, held, is_due, is_sound, met_by, needed_by, on_many_met, replay,
+  reported, rests_in, standing_before, survives_a_miss, total_of,
 }
 import ./lemmas { idle_stretch, open_stretch, quiet_stretch, replay_in_two, replays_agree }
 import ./rules as settings
@@ -107,7 +107,9 @@ pub type Tracker {
   claim every period, total in @open {
     @now - @rules.allowance <= period <= @now and total <= @rules.quota
   }
-  claim if @rules.max_skips is some(most) { @closed.skips <= most }
+  claim if @rules.max_skips is some(most) {
+    @closed.gap <= most and @closed.skips - @closed.gap <= most
+  }
 
 // Starts with no activity, in the period `now`.
 pub fn Tracker.new(take rules: Rules, now: Int) -> Tracker {
@@ -199,14 +201,14 @@ pub fn Tracker.status(self) -> Status {
   spec hoped = @standing_at(@now + 1)
   spec kept = @standing_at(first_short_in(@rules, @met(), @first_open(), @now + 1))
   claim result.current == hoped.streak and result.longest == hoped.longest
-  claim result.skips == kept.skips and result.gap == kept.gap
+  claim result.skips == held(@rules, kept.skips) and result.gap == kept.gap
   claim result.confirmed_longest == @closed.longest
   claim if @rules.max_skips is some(most) { result.skips <= most }
   claim result.needed == @needed_in(@now)
   claim if result.next_due is some(due) {
     @is_at_stake(due.period)
       and due.amount == @needed_in(due.period)
-      and due.can_skip == survives_a_miss(@standing_at(min(due.period, @now + 1)))
+      and due.can_skip == survives_a_miss(@rules, @standing_at(min(due.period, @now + 1)))
   }
 
   // No period that could break the streak comes before the one that's due.
@@ -224,16 +226,17 @@ pub fn Tracker.status(self) -> Status {
   current = add_counts(@closed.streak, met_count)
 
   proof open_stretch(@rules, @closed.standing(), @met(), @first_open(), @now + 1)
+  prove is_sound(@rules, @closed.standing())
 
   Status {
     current,
     longest: max(@closed.longest, current),
     confirmed_longest: @closed.longest,
-    skips: settled.tally.skips,
+    skips: settled.tally.skips_in_hand(@rules),
     gap: settled.tally.gap,
     needed: @shortfall(@now),
     next_due: if due.short is some(period) {
-      Due { period, amount: @shortfall(period), can_skip: due.tally.can_skip(1) }
+      Due { period, amount: @shortfall(period), can_skip: due.tally.can_skip(@rules, 1) }
     } else {
       none
     },
@@ -336,6 +339,7 @@ fn add_progress(edit progress: Progress, activity: Activity, quota: Positive) {
 // silence costs no more than a short one.
 fn close_periods(rules: Rules, before: Tally, progress: Progress, from: Int, to: Int) -> Tally {
   require from <= to
+  proved require is_sound(rules, before.standing())
   spec all_met = met_in(progress, rules.quota)
   claim result.standing() == replay(rules, before.standing(), all_met, to, from, to)
 
@@ -351,7 +355,7 @@ fn close_periods(rules: Rules, before: Tally, progress: Progress, from: Int, to:
     }
 
     proof quiet_stretch(rules, before.standing(), all_met, to, from, next, period)
-    tally = tally.after_missed(rules.work_between(next, period))
+    tally = tally.after_missed(rules, rules.work_between(next, period))
     tally = tally.after_met(rules, rules.is_rest(period))
     next = period + 1
   }
@@ -363,7 +367,7 @@ fn close_periods(rules: Rules, before: Tally, progress: Progress, from: Int, to:
   }
 
   proof quiet_stretch(rules, before.standing(), all_met, to, from, next, to)
-  tally.after_missed(rules.work_between(next, to))
+  tally.after_missed(rules, rules.work_between(next, to))
 }
 
 // The periods in from..to that met the quota, in order.

@@ -4,7 +4,11 @@ const earning = Rules { skip_every: 2, max_skips: 3 }
 fn play(periods: Str, rules: Rules = earning) -> Tally {
   var tally = Tally {}
   for mark in periods.bytes {
-    tally = if mark == '.' { tally.after_missed(1) } else { tally.after_met(rules, mark == 'r') }
+    tally = if mark == '.' {
+      tally.after_missed(rules, 1)
+    } else {
+      tally.after_met(rules, mark == 'r')
+    }
   }
 
   tally
@@ -45,14 +49,27 @@ test "a met rest period leaves the gap for the next met work period" {
   expect play("##.rr#") == Tally { streak: 5, longest: 5, skips: 1 }
 }
 
-test "a skip that's earned in rest with a full hand takes a miss off the gap" {
+test "a skip that's earned in rest with a full hand waits for the gap to be paid for" {
   rules = Rules { ..earning, max_skips: 1 }
-  expect play("###.r", rules) == Tally { streak: 4, longest: 4, skips: 1, gap: 0 }
+  expect play("###.r", rules) == Tally { streak: 4, longest: 4, skips: 2, gap: 1 }
+  expect play("###.r", rules).skips_in_hand(rules) == 1
+  expect play("###.r#", rules) == Tally { streak: 5, longest: 5, skips: 1, gap: 0 }
+
+  // It's forfeited if the streak ends first, or if there's no gap, since then no room is made.
+  expect play("###.r.", rules) == Tally { streak: 0, longest: 4, skips: 1, gap: 0 }
   expect play("###r", rules) == Tally { streak: 4, longest: 4, skips: 1, gap: 0 }
 }
 
-test "misses count the same together as one at a time" (tally: Tally, count: u8) {
+fn expect_misses_to_add_up(rules: Rules, tally: Tally, count: u8) {
   var singly = tally
-  for _ in 0..count { singly = singly.after_missed(1) }
-  expect tally.after_missed(count) == singly
+  for _ in 0..count { singly = singly.after_missed(rules, 1) }
+  expect tally.after_missed(rules, count) == singly
+}
+
+test "misses count the same together as one at a time" (tally: Tally, count: u8) {
+  expect_misses_to_add_up(Rules {}, tally, count)
+}
+
+test "misses also add up while a skip is waiting for room" {
+  expect_misses_to_add_up(earning, play(each("#######.r", "#######..rrr")), u8(each(0..=4)))
 }

@@ -35,7 +35,7 @@ data Count { current: Int, began: Int, longest: Int, skips: Int, gap: Int }
 // Reads the calendar as far as `last`. It measures each gap whole, and only then decides whether
 // the skips cover it. With no streak, `began` is the current period.
 fn Model.count(self, last: Int) -> Count {
-  var current = 0, began = @now, longest = 0, skips = 0, gap = 0
+  var current = 0, began = @now, longest = 0, skips = 0, waiting = 0, gap = 0
   for period in dawn..=last {
     if @is_due(period) and @is_closed(period) { gap += 1 }
     if not @is_met(period) { continue }
@@ -45,11 +45,13 @@ fn Model.count(self, last: Int) -> Count {
     } else {
       began = period
       current = 1
+      waiting = 0
       gap = 0
     }
 
     if @is_work(period) {
-      skips -= gap
+      skips += waiting - gap
+      waiting = 0
       gap = 0
     }
 
@@ -58,7 +60,7 @@ fn Model.count(self, last: Int) -> Count {
 
     if @rules.max_skips is some(most) and skips > most {
       skips = most
-      gap = max(gap - 1, 0)
+      if waiting < gap { waiting += 1 }
     }
   }
 

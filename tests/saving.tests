@@ -1,7 +1,7 @@
 import bytes
 import codec
 import json
-import streaks { Activity, Rules, Tracker }
+import streaks { Activity, Rules, Status, Tracker }
 
 // Users keep this text, so a change that stops it from being read would lose their streaks.
 const saved = `{"rules":{"quota":5,"pattern":["work","work","rest"],"skip_every":2,"allowance":1},`
@@ -73,8 +73,20 @@ test "a saved tracker can't hold more than max_skips" {
   limited = saved.replace(`"allowance"`, `"max_skips":1,"allowance"`)
   expect json.decode<Tracker>(limited).status().skips == 1
 
-  too_many = limited.replace(`"skips":1`, each(`"skips":2`, `"skips":9`))
+  too_many = limited.replace(`"skips":1`, each(`"skips":3`, `"skips":9`))
   expect json.decode<Tracker>(too_many) fails json.Error { .. }
+
+  // A second skip may only be waiting for a gap that the first one covers.
+  unearned = limited.replace(`"skips":1,"gap":1`, each(`"skips":2,"gap":0`, `"skips":2,"gap":2`))
+  expect json.decode<Tracker>(unearned) fails json.Error { .. }
+}
+
+test "a skip that's waiting for room is saved, and isn't in hand" {
+  rules = Rules { pattern: [:work, :work, :rest], skip_every: 1, max_skips: 1 }
+  history = [0, 2].map(period => Activity { period })
+  text = json.encode(Tracker.from_history(rules, history, now: 3))
+  expect text.contains(`"skips":2,"gap":1`)
+  expect json.decode<Tracker>(text).status() is Status { skips: 1, gap: 1, .. }
 }
 
 // Its open period is met, so that the status has to add to each count.
