@@ -58,6 +58,10 @@ pub Tracker is StandIn {
 
 pub Tracker is Json, Bytes
 
+// A tracker is written as its saved fields. They have a line of their own so that a claim can say
+// that they read back.
+pub SavedTracker is Json, Bytes
+
 spec fn Tracker.has_room_to_count(self) -> Bool {
   @closed.streak <= 1 << 62 and @closed.longest <= 1 << 62 and @closed.skips <= 1 << 62
 }
@@ -66,4 +70,10 @@ spec fn Tracker.has_room_to_count(self) -> Bool {
 internal proof fn saved_form_reads_back(tracker: Tracker) {
   require tracker.has_room_to_count()
   claim Tracker.from_stand_in(tracker.stand_in()) is some(back) and identical(back, tracker)
+}
+
+// Neither format loses any of the saved fields.
+internal proof fn saved_fields_read_back(saved: SavedTracker) {
+  claim json.try_decode<SavedTracker>(json.encode(saved)) == saved
+  claim bytes.try_decode<SavedTracker>(bytes.encode(saved)) == saved
 }
