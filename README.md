@@ -83,7 +83,7 @@ These hold for all rules, and for any series of calls on a tracker that's new or
 **The numbers and the calls:**
 - Every field of the status, and each period's needed amount, is what you get by reading all the accepted activity one period at a time (definition.stet).
 - `skips` is never more than `max_skips`, and the confirmed record never goes down. Both hold for a tracker that was read back, too.
-- `record` and `advance` refuse exactly what's described above, and a refusal changes nothing. The reason that `record` gives is true.
+- `record` and `advance` refuse exactly what's described above, and a refusal changes nothing. `from_history` refuses just a log with future or negative activity. The reason that each of them gives is true.
 - Nothing overflows, and the package's one panic is for a count that passes 2^63 - 1.
 - No count above 2^62 is read back. Within that limit, turning a tracker into its saved fields and back loses nothing, and is never refused. Those fields come back the same through JSON and bytes (saving.stet).
 
@@ -92,5 +92,5 @@ Reading a saved tracker refuses a missing field other than `skip_every` and `max
 
 ## What's only tested
 - Those two steps together, from a tracker to JSON or bytes and back. Also that the first release's saves are still read, and that a missing or misspelled field is refused (tests/saving.tests).
-- The wording of refusals, and the details in those from `advance` and `from_history`.
+- The wording of refusals.
 - That definition.stet means what "Rules" says above, such as when a skip is earned. The tests compare every field with a slow model that's written separately (tests/model.tests).

@@ -123,6 +123,15 @@ pub fn Tracker.new(take rules: Rules, now: Int) -> Tracker {
 pub fn Tracker.from_history(take rules: Rules, history: [Activity], now: Int) -> Tracker
     fails Refusal {
   claim fails == history.any(activity => activity.amount < 0 or activity.period > now)
+  claim if fails :negative_amount(amount) {
+    amount < 0 and history.any(activity => activity.amount == amount)
+  }
+
+  claim if fails :too_early(period, current) {
+    period > current == now and history.any(activity => activity.period == period)
+  }
+
+  claim never (fails :too_late(_, _))
   claim if succeeds {
     result.follows(history) and result.rules == old rules and result.now == now
   }
@@ -176,6 +185,7 @@ pub fn Tracker.record(edit self, activity: Activity) fails Refusal {
 // Makes `to` the current period, and closes those that fall out of the allowance.
 pub fn Tracker.advance(edit self, to: Int) fails WentBack {
   claim fails == (to < old @now)
+  claim if fails WentBack { now: current, to: asked } { current == @now and asked == to }
   claim if fails { identical(self, old self) } else { @now == to and @rules == old @rules }
   claim @closed.longest >= old @closed.longest
   claim every history: List<Activity> {
