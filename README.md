@@ -75,7 +75,7 @@ These hold for all rules, and for any series of calls on a tracker that's new or
 **The spec's rules,** as a caller sees them in one status and the next (proved.stet):
 - Time passing changes neither the streak, the record nor the skips, unless a work period closes short. So an open period never breaks a streak, and resting costs nothing.
 - Recording activity never lowers the streak or the record. Recording it for a rest period never lowers `skips` or `gap`.
-- `skips` falls only to pay for a whole gap: the skips in hand cover every miss in it, no more than one goes on each, no open period can still widen it, and the streak goes on. A miss cuts the streak only if the gap outgrows the skips, and then none is lost. This is stated for `record` and for an `advance` by one period. A longer jump ends where its single periods would.
+- `skips` falls only to pay for a whole gap: the skips in hand cover every miss in it, no more than one goes on each, no open period can still widen it, and the streak goes on. A miss cuts the streak if, and only if, the gap outgrows the skips, and then none in hand is lost. This is stated for `record` and for an `advance` by one period. A longer jump ends where its single periods would.
 - A streak never carries on across more misses than there are skips in hand. Every miss since the streak's last met work period is in `gap`, whatever was done in the rest periods among them.
 - The whole status, with `next_due`, depends only on the rules, each period's total and the current period. So late activity gives the same one as timely activity.
 - With no more activity, the streak is whole for as long as the `next_due` period is open. It survives that period closing exactly when `can_skip` says so.

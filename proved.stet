@@ -242,8 +242,9 @@ pub fn reporting_is_safe(run: Run, activity: Activity) -> ProofOnly<Bool> {
 }
 
 // As a period goes by, the streak and the skips can suffer only if a work period closes short. Then
-// skips go only on a whole gap, and they're all kept if the streak ends. A longer jump gives the
-// same status as its single periods do, by `late_is_as_good_as_timely`.
+// skips go only on a whole gap, and they're all kept if the streak ends, as it must once the gap
+// outgrows them. A longer jump gives the same status as its single periods do, by
+// `late_is_as_good_as_timely`.
 pub fn a_miss_costs_only_a_whole_gap(run: Run) -> ProofOnly<Bool> {
   claim result
 
@@ -258,11 +259,15 @@ pub fn a_miss_costs_only_a_whole_gap(run: Run) -> ProofOnly<Bool> {
   spec is_miss = closing >= Int.min_value() and needed_by(rules, taken, closing) > 0
   spec is_safe = if not is_miss {
     after.standing() == before.standing()
+  } else if before.gap + 1 > before.skips {
+    // Only the open periods are left in the streak.
+    after.current == count_met(met_by(rules, taken), closing + 1, to + 1)
+      and after.skips >= before.skips
+      and after.gap == 0
   } else if after.skips < before.skips {
     paid_for_whole_gap(before, after, misses: before.gap + 1) and has_gap_ended(rules, taken, to)
   } else {
-    after.gap <= before.gap + 1
-      and (after.current == before.current or before.gap + 1 > before.skips)
+    after.gap <= before.gap + 1 and after.current == before.current
   }
 
   proof status_is_right(tracker, taken)
@@ -279,6 +284,7 @@ pub fn a_miss_costs_only_a_whole_gap(run: Run) -> ProofOnly<Bool> {
       replays_agree(rules, blank(), met, closing, met, closing + 1, dawn, closing)
       open_periods_add_alike(rules, met, closing, closing + 1, dawn, closing + 1, to + 1)
       open_periods_cost_only_the_gap(rules, met, closing + 1, dawn, closing + 1, settled_later)
+      open_periods_add_those_met(rules, met, closing + 1, dawn, closing + 1, closing + 1, to + 1)
     } else {
       replays_agree(rules, blank(), met, closing, met, closing + 1, dawn, to + 1)
       replays_agree(rules, blank(), met, closing, met, closing + 1, dawn, settled_later)
