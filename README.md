@@ -65,9 +65,9 @@ A number that's out of range panics, so check one from a user with `Positive.of(
 
 `current` and `longest` pass over an open period that's short. So if yesterday is short and today is met, today extends the streak, and that's revised if yesterday closes with no skip to cover it. **Base awards on `confirmed_longest`,** which never goes down.
 
-`skips` and `gap` wait for such a period. Today neither earns nor spends a skip until yesterday is met or closes.
+`skips` and `gap` wait for such a period. Today neither earns nor spends a skip until yesterday is met or closes. The periods before a new tracker's first are open and short too, so its first skips can show up to `allowance` periods late.
 
-To save a tracker, use `json.encode` or `bytes.encode`. Read it back with `json.decode_strict` or `bytes.try_decode`. Plain `json.decode` skips names that it doesn't know, so it takes a misspelled `skip_every` or `max_skips` for none. A saved tracker holds only a tally and the open periods, so its size doesn't grow with its history. `advance` and `status` take longer with a longer pattern or more open periods that have activity, but not with a longer jump.
+To save a tracker, use `json.encode` or `bytes.encode`. Read it back with `json.decode_strict` or `bytes.try_decode`. Plain `json.decode` skips names that it doesn't know, so it takes a misspelled `skip_every` or `max_skips` for none. Read `Rules` and `Activity` strictly too, or a misspelled field gets its default. A saved tracker holds only a tally and the open periods, so its size doesn't grow with its history. `advance` and `status` take longer with a longer pattern or more open periods that have activity, but not with a longer jump.
 
 ## What's proved
 These hold for all rules, and for any series of calls on a tracker that's new or built from a log.

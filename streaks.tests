@@ -118,6 +118,14 @@ test "a skip isn't shown as earned while it hangs on an open period" {
   expect tracker.status() is Status { current: 3, skips: 1, .. }
 }
 
+test "a new tracker shows no skip until the periods before its first have closed" {
+  rules = Rules { skip_every: 2, allowance: 7 }
+  first_week = play("#######", rules).status()
+  expect first_week is Status { current: 7, skips: 0, .. }
+  expect first_week.next_due?.can_skip == true
+  expect play("########", rules).status().skips == 4
+}
+
 test "a record that hangs on an open period isn't confirmed" {
   rules = Rules { allowance: 1 }
   expect play("##.#", rules).status() is Status { current: 3, longest: 3, confirmed_longest: 2, .. }
