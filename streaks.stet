@@ -326,7 +326,13 @@ fn Tracker.first_at_stake(self) -> Int {
   claim @closed.streak > 0 or result == @now or @met().has(result)
 
   if @closed.streak > 0 { return @first_open() }
-  met_periods(@open, @rules.quota, @first_open(), @now).first() else @now
+
+  earlier = met_periods(@open, @rules.quota, @first_open(), @now)
+
+  // The prover needs a long search without these steps.
+  prove every period in @met() { period == @now or earlier.has(period) }
+  prove every period in earlier { earlier[0] <= period }
+  earlier.first() else @now
 }
 
 fn refusal(activity: Activity, first_open: Int, now: Int) -> Refusal? {
