@@ -329,9 +329,8 @@ fn Tracker.first_at_stake(self) -> Int {
 
   earlier = met_periods(@open, @rules.quota, @first_open(), @now)
 
-  // The prover needs a long search without these steps.
+  // The prover needs a long search without this step.
   prove every period in @met() { period == @now or earlier.has(period) }
-  prove every period in earlier { earlier[0] <= period }
   earlier.first() else @now
 }
 
