@@ -91,6 +91,7 @@ These hold for all rules, and for any series of calls on a tracker that's new or
 Reading a saved tracker refuses a missing field other than `skip_every` and `max_skips`, a number that's out of range, more skips than `max_skips` once the gap is paid for, a gap that's wider than `max_skips`, counts that contradict each other, and activity outside the open periods. It can't tell whether the numbers were really earned.
 
 ## What's only tested
-- Those two steps together, from a tracker to JSON or bytes and back. Also that the first release's saves are still read, and that a missing or misspelled field is refused (tests/saving.tests).
+- The whole trip from a tracker to JSON or bytes and back, whose two halves are proved separately.
+- That the first release's saves are still read, and that a missing or misspelled field is refused (tests/saving.tests).
 - The wording of refusals.
 - That definition.stet means what "Rules" says above, such as when a skip is earned. The tests compare every field with a slow model that's written separately (tests/model.tests).
