@@ -1,16 +1,8 @@
 # Notes
 
 ## Open questions
-SPEC.md leaves these open. Each has the answer that the package gives today.
-- **How long is a period "still open"?** For as long as activity can be reported for it, so through the allowance too. A streak is never shown as broken while a late report could still save it. The price is that the streak and the record can be revised when an open period closes short, so there's also a confirmed record that never goes down.
-- **When does a skip show as earned or spent?** Once no earlier work period is both open and short, since until then a gap could grow or the streak could end. So `skips` can trail the streak by up to the allowance, but it's never taken back.
-- **Should short periods from before the streak hold back its skips too?** They do, since a late report could start the streak earlier and put a gap in it. So with `allowance: 7` and `skip_every: 2`, a new user's perfect first week shows no skips, though `can_skip` is true, and the eighth day shows 4. With an allowance that never runs out, none ever shows. The alternative is to show them at once, and let such a report take them back.
-- **Does meeting the quota in a rest period count?** Yes, it adds to the streak like any other period.
-- **Does a met rest period end a gap?** No, since paying for the gap there would have a rest period spend a skip. The gap runs on to the next met work period. If it grows too wide first, the streak ends with the skips kept, and the rest period still counts toward the record.
-- **What if a rest period earns a skip while the hand is full and a gap is unpaid?** The skip waits for the room that paying will make. Until then it isn't in `skips` and covers no miss, and it's forfeited if the streak ends first. The alternative is to forfeit it at once, but then a late report for a rest period could lower `skips`.
-- **What happens to skips when a streak breaks?** They stay in hand for the next streak, since they weren't spent. Progress toward the next skip starts again.
-- **Does a skipped period add to the streak?** No. A streak counts only the periods whose quota was met.
-- **Should a save refuse a name that it doesn't know?** That's left to the caller's choice of `json.decode_strict`. Plain `json.decode` reads a misspelled `skip_every` or `max_skips` as none. The package could refuse it either way, but then no later release could add a field that this one would still read.
+Each has the answer that the package gives today.
+- **Should `tracker.rules` follow a change of goal?** It doesn't. It stays what the tracker started with, so it's still the right thing to rebuild from a log with, and `scheduled` gives a period's own quota. The price is that a save keeps the starting quota and pattern after their last period has closed.
 
 ## Rules that must always hold
 1. A period that's still open never breaks my streak.
@@ -20,13 +12,28 @@ SPEC.md leaves these open. Each has the answer that the package gives today.
 5. My confirmed record never goes down.
 6. A call that's refused changes nothing.
 7. I never hold more skips than `max_skips`.
-8. If I'm told that I can skip a period, and report nothing more, missing it doesn't break my streak.
+8. If I'm told that I can skip a period, and I report nothing more and don't change my schedule, missing it doesn't break my streak.
+9. Booking, cancelling or changing my goal never alters what a closed period counted for, and the call never lowers my streak or my record.
+10. A period of time off is never a miss and never spends a skip.
+11. With the same skip settings, allowance and current period, my status depends only on each period's total, its quota and whether it's rest. When and in what order I reported, booked or changed things makes no difference.
 
 ## Other rules
+- A period is open for as long as activity can be reported for it, so through the allowance too. The streak and the record can be revised when one closes short.
+- A skip shows as earned or spent once no earlier work period is both open and short. No report and no passing of time takes that back. Booking time off over the met period that paid for a gap does put its skips back in hand, with the gap unpaid.
+- A new tracker takes late activity for periods before its first one, within the allowance. Those are open and short, so its first skips wait until they've closed, been met or been booked off. With `allowance: 7` and `skip_every: 2`, a perfect first week shows no skips, and the eighth day shows 4.
+- Meeting the quota in a rest period adds to the streak, but doesn't end a gap. If the gap then grows too wide, the streak ends with the skips kept, and the rest period still counts toward the record.
+- So booking time off over a met period joins the gaps on either side of it, and the skips then have to cover both together.
+- A skip that a rest period earns while the hand is full and a gap is unpaid waits for the room that paying will make. Until then it isn't in `skips` and covers no miss, and it's forfeited if the streak ends first.
+- When a streak breaks, its skips stay in hand for the next one. Progress toward the next skip starts again.
+- A skipped period adds nothing to the streak.
+- Refusing a name that a save doesn't know is the caller's choice, by `json.decode_strict`.
 - Activity can't be taken back. To correct it, build a new tracker from the corrected log.
-- A new tracker takes late activity for periods before its first one, within the allowance. Those are open and short, so its first skips show only once they've closed or been met.
 - A miss with no streak to protect uses no skip.
 - A skip can't cover the gap just before the period that earns it. The gap is paid for first, which makes room under `max_skips`.
 - A save's `skips` includes any that are waiting for room, so it can be above `max_skips` by as much as its `gap`.
-- `can_skip` goes by the activity so far, so a late report for an earlier period can change it. It counts a skip that will be in hand by then, even if `skips` doesn't show it yet.
-- With no streak, `next_due` is never before the current period. It's none if the pattern is all rest.
+- `can_skip` goes by the activity and the schedule so far, so a late report or a booking for an earlier period can change it. It counts a skip that will be in hand by then, even if `skips` doesn't show it yet.
+- With no streak, `next_due` is never before the current period. It's none only if no work period is left.
+- A period of time off keeps its goal's quota, which is what it takes to meet it.
+- A range that's backward and also begins too soon is refused as backward.
+- A log's time off is checked before its activity, so a log with both faults is refused for the backward range.
+- A change to the goal that already holds is still a change, so it ends one that's later made for an earlier period.
