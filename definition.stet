@@ -1,11 +1,23 @@
 // What a streak is, one period at a time. These definitions are never compiled, and call none of
 // the package's code. The code is proved to agree with them.
 
-import ./rules { Rules }
+import ./rules { PeriodKind, Rules }
 import ./streaks { Activity }
 
+internal spec fn pattern_rests(pattern: [PeriodKind], period: Int) -> Bool {
+  pattern.size > 0 and pattern[period.floor_mod(pattern.size)] == :rest
+}
+
+// How many of the periods in from..to a pattern asks for work in.
+internal spec fn pattern_work(pattern: [PeriodKind], from: Int, to: Int) -> Int {
+  decreases max(to - from, 0)
+
+  if to <= from { return 0 }
+  pattern_work(pattern, from, to - 1) + if pattern_rests(pattern, to - 1) { 0 } else { 1 }
+}
+
 internal spec fn rests_in(rules: Rules, period: Int) -> Bool {
-  rules.pattern.size > 0 and rules.pattern[period.floor_mod(rules.pattern.size)] == :rest
+  pattern_rests(rules.pattern, period)
 }
 
 // How many of the periods in from..to aren't rest periods.

@@ -1,7 +1,7 @@
 // The settings of a goal, and which periods it asks for activity in.
 
 import json { Json }
-import ./definition { rests_in, work_count }
+import ./definition { pattern_rests, pattern_work }
 
 pub type Positive = Int where it >= 1
 pub type NonNegative = Int where it >= 0
@@ -35,52 +35,59 @@ internal fn Rules.first_open(self, now: Int) -> Int {
   now.checked_sub(@allowance) else Int.min_value()
 }
 
+// Whether the pattern rests in a period. `Tracker.scheduled` also knows of time off and new goals.
 pub fn Rules.is_rest(self, period: Int) -> Bool {
-  claim result == rests_in(self, period)
+  claim result == pattern_rests(@pattern, period)
 
-  not @pattern.is_empty() and @pattern[period.floor_mod(@pattern.size)] is :rest
+  is_rest_in(@pattern, period)
 }
 
-internal fn Rules.has_work(self) -> Bool { @pattern.is_empty() or @pattern.has(:work) }
+internal fn is_rest_in(pattern: [PeriodKind], period: Int) -> Bool {
+  claim result == pattern_rests(pattern, period)
+
+  not pattern.is_empty() and pattern[period.floor_mod(pattern.size)] is :rest
+}
+
+internal fn has_work(pattern: [PeriodKind]) -> Bool { pattern.is_empty() or pattern.has(:work) }
 
 // Counts the work periods in from..to, in a time that doesn't depend on how far apart they are.
 // Two periods can be further apart than an Int holds.
-internal fn Rules.work_between(self, from: Int, to: Int) -> i128 {
+internal fn work_between(pattern: [PeriodKind], from: Int, to: Int) -> i128 {
   require from <= to
-  claim result == work_count(self, from, to)
+  claim result == pattern_work(pattern, from, to)
 
-  proof cycles_count_work(self, from, to)
-  @work_before(to) - @work_before(from)
+  proof cycles_count_work(pattern, from, to)
+  work_before(pattern, to) - work_before(pattern, from)
 }
 
 // Counts the work periods from 0 up to this one. The count is negative for a period before 0.
-fn Rules.work_before(self, period: Int) -> i128 {
-  claim result == work_by_cycles(self, period)
+fn work_before(pattern: [PeriodKind], period: Int) -> i128 {
+  claim result == work_by_cycles(pattern, period)
 
-  if @pattern.is_empty() { return period }
+  if pattern.is_empty() { return period }
 
-  cycles = period.floor_div(@pattern.size)
-  position = period.floor_mod(@pattern.size)
-  i128(cycles) * count_work(@pattern) + count_work(@pattern[..position])
+  cycles = period.floor_div(pattern.size)
+  position = period.floor_mod(pattern.size)
+  i128(cycles) * count_work(pattern) + count_work(pattern[..position])
 }
 
 fn count_work(kinds: [PeriodKind]) -> Size { kinds.count(kind => kind is :work) }
 
 // The rest of this file proves that counting by whole cycles is the same as counting one by one.
 
-spec fn work_by_cycles(rules: Rules, period: Int) -> Int {
-  size = rules.pattern.size
+spec fn work_by_cycles(pattern: [PeriodKind], period: Int) -> Int {
+  size = pattern.size
   if size == 0 { return period }
 
-  period.floor_div(size) * rules.pattern.count(kind => kind is :work)
-    + rules.pattern[..period.floor_mod(size)].count(kind => kind is :work)
+  period.floor_div(size) * pattern.count(kind => kind is :work)
+    + pattern[..period.floor_mod(size)].count(kind => kind is :work)
 }
 
-proof fn cycles_count_one_period(rules: Rules, period: Int) {
-  claim work_by_cycles(rules, period + 1) - work_by_cycles(rules, period)
-    == if rests_in(rules, period) { 0 } else { 1 }
+proof fn cycles_count_one_period(pattern: [PeriodKind], period: Int) {
+  claim work_by_cycles(pattern, period + 1) - work_by_cycles(pattern, period)
+    == if pattern_rests(pattern, period) { 0 } else { 1 }
 
-  size = rules.pattern.size
+  size = pattern.size
   if size == 0 { return }
   if period.floor_mod(size) == size - 1 {
     prove (period + 1).floor_div(size) == period.floor_div(size) + 1
@@ -88,13 +95,14 @@ proof fn cycles_count_one_period(rules: Rules, period: Int) {
   }
 }
 
-proof fn cycles_count_work(rules: Rules, from: Int, to: Int) {
+proof fn cycles_count_work(pattern: [PeriodKind], from: Int, to: Int) {
   require from <= to
-  claim work_by_cycles(rules, to) - work_by_cycles(rules, from) == work_count(rules, from, to)
+  claim work_by_cycles(pattern, to) - work_by_cycles(pattern, from)
+    == pattern_work(pattern, from, to)
   decreases to - from
 
   if from < to {
-    cycles_count_work(rules, from, to - 1)
-    cycles_count_one_period(rules, to - 1)
+    cycles_count_work(pattern, from, to - 1)
+    cycles_count_one_period(pattern, to - 1)
   }
 }

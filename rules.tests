@@ -14,12 +14,10 @@ test "work periods are counted as if one at a time" (rules: Rules, from: i32, le
     if not rules.is_rest(period) { count += 1 }
   }
 
-  expect rules.work_between(from, to) == count
+  expect work_between(rules.pattern, from, to) == count
 }
 
 test "work periods are counted across the whole range of an Int" {
-  expect Rules {}.work_between(Int.min_value(), Int.max_value()) == 0xffff_ffff_ffff_ffff
-
-  alternating = Rules { pattern: [:rest, :work] }
-  expect alternating.work_between(Int.min_value(), Int.max_value()) == Int.max_value()
+  expect work_between([], Int.min_value(), Int.max_value()) == 0xffff_ffff_ffff_ffff
+  expect work_between([:rest, :work], Int.min_value(), Int.max_value()) == Int.max_value()
 }

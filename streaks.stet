@@ -285,7 +285,7 @@ fn Tracker.first_short(self, from: Int) -> Int? {
     if @shortfall(period) > 0 { result is some(first) and first <= period }
   }
 
-  if not @rules.has_work() { return none }
+  if not settings.has_work(@rules.pattern) { return none }
 
   var period = from
   while @shortfall(period) == 0 {
@@ -370,7 +370,7 @@ fn close_periods(rules: Rules, before: Tally, progress: Progress, from: Int, to:
     }
 
     proof quiet_stretch(rules, before.standing(), all_met, to, from, next, period)
-    tally = tally.after_missed(rules, rules.work_between(next, period))
+    tally = tally.after_missed(rules, settings.work_between(rules.pattern, next, period))
     tally = tally.after_met(rules, rules.is_rest(period))
     next = period + 1
   }
@@ -382,7 +382,7 @@ fn close_periods(rules: Rules, before: Tally, progress: Progress, from: Int, to:
   }
 
   proof quiet_stretch(rules, before.standing(), all_met, to, from, next, to)
-  tally.after_missed(rules, rules.work_between(next, to))
+  tally.after_missed(rules, settings.work_between(rules.pattern, next, to))
 }
 
 // The periods in from..to that met the quota, in order.
