@@ -1,0 +1,68 @@
+// Which periods are booked as time off. They're kept as ranges, so a long booking costs no more
+// than a short one.
+
+import bytes { Bytes }
+import json { Json }
+
+// The periods from `first` to `last`, both included.
+pub data TimeOff is Json, Bytes { first: Int, last: Int }
+
+internal type Bookings { pub readonly ranges: List<TimeOff> }
+  // The ranges are in order and don't touch, so there's just one way to hold any set of periods.
+  claim every range in @ranges { range.first <= range.last }
+  claim every i in 0..@ranges.size {
+    every j in 0..i { @ranges[j].last + 1 < @ranges[i].first }
+  }
+
+internal fn Bookings.new() -> Bookings { Bookings { ranges: [] } }
+
+// The booking that this period is in, or else the next one.
+internal fn Bookings.at_or_after(self, period: Int) -> TimeOff? {
+  @ranges.get(@ranges.partition_point(range => range.last < period))
+}
+
+internal fn Bookings.has(self, period: Int) -> Bool {
+  @at_or_after(period) is some(range) and range.first <= period
+}
+
+// Joins a range to those that it overlaps or touches.
+internal fn Bookings.add(edit self, added: TimeOff) {
+  require added.first <= added.last
+
+  start = @ranges.partition_point(range => is_apart(range, added))
+  end = @ranges.partition_point(range => not is_apart(added, range))
+  joined = if start == end {
+    added
+  } else {
+    TimeOff {
+      first: min(added.first, @ranges[start].first),
+      last: max(added.last, @ranges[end - 1].last),
+    }
+  }
+
+  @ranges.remove_range(start, end)
+  @ranges.insert(start, joined)
+}
+
+// Takes out the bookings that a range overlaps, and puts back what they had on either side of it.
+internal fn Bookings.remove(edit self, removed: TimeOff) {
+  require removed.first <= removed.last
+
+  start = @ranges.partition_point(range => range.last < removed.first)
+  end = @ranges.partition_point(range => range.first <= removed.last)
+  if start == end { return }
+
+  first = @ranges[start].first
+  last = @ranges[end - 1].last
+  @ranges.remove_range(start, end)
+  if last > removed.last {
+    @ranges.insert(start, TimeOff { first: removed.last + 1, last })
+  }
+
+  if first < removed.first {
+    @ranges.insert(start, TimeOff { first, last: removed.first - 1 })
+  }
+}
+
+// Whether there's a period after one range and before the other.
+fn is_apart(earlier: TimeOff, later: TimeOff) -> Bool { i128(earlier.last) + 1 < later.first }
