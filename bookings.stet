@@ -16,6 +16,15 @@ internal type Bookings { pub readonly ranges: List<TimeOff> }
 
 internal fn Bookings.new() -> Bookings { Bookings { ranges: [] } }
 
+// Returns none unless the ranges are as they'd be kept.
+internal fn Bookings.from_sorted(take ranges: List<TimeOff>) -> Bookings? {
+  for at, range in ranges {
+    if range.last < range.first or (at > 0 and not is_apart(ranges[at - 1], range)) { return none }
+  }
+
+  Bookings { ranges }
+}
+
 // The booking that this period is in, or else the next one.
 internal fn Bookings.at_or_after(self, period: Int) -> TimeOff? {
   @ranges.get(@ranges.partition_point(range => range.last < period))

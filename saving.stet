@@ -14,7 +14,17 @@ data SavedRules {
 
 data SavedTally { streak: NonNegative, longest: NonNegative, skips: NonNegative, gap: NonNegative }
 
-data SavedTracker { rules: SavedRules, now: Int, closed: SavedTally, open: Progress }
+data SavedSchedule { time_off: List<TimeOff> }
+
+data SavedTracker {
+  rules: SavedRules,
+  now: Int,
+  closed: SavedTally,
+  open: Progress,
+
+  // This is none if it would be empty, as in every save from before there were schedules.
+  schedule: SavedSchedule?,
+}
 
 // Each step of a count takes a recorded activity, so no real history gets this far. Reading nothing
 // higher leaves a count about as far again to grow before it overflows.
@@ -29,6 +39,7 @@ pub Tracker is StandIn {
       now: @now,
       closed: SavedTally { streak, longest, skips, gap },
       open: @open,
+      schedule: saved_schedule(@schedule),
     }
   }
 
@@ -37,11 +48,12 @@ pub Tracker is StandIn {
   fn from_stand_in(take saved: SavedTracker) -> Tracker? {
     claim if result is some(tracker) { tracker.has_room_to_count() }
 
-    SavedTracker { rules: written, now, closed, open } = take saved
+    SavedTracker { rules: written, now, closed, open, schedule: listed } = take saved
     SavedRules { quota, pattern, skip_every, max_skips, allowance } = take written
     SavedTally { streak, longest, skips, gap } = closed
     rules = Rules { quota, pattern, skip_every, max_skips, allowance }
     first_open = rules.first_open(now)
+    schedule = try read_schedule(listed, first_open)
 
     if longest > max_saved_count or skips > max_saved_count { return none }
     if streak > longest or gap > skips or (streak == 0 and gap > 0) { return none }
@@ -52,8 +64,19 @@ pub Tracker is StandIn {
       return none
     }
 
-    Tracker { rules, now, closed: Tally { streak, longest, skips, gap }, open }
+    Tracker { rules, now, closed: Tally { streak, longest, skips, gap }, open, schedule }
   }
+}
+
+fn saved_schedule(schedule: Schedule) -> SavedSchedule? {
+  if schedule == Schedule {} { return none }
+  SavedSchedule { time_off: schedule.time_off.ranges }
+}
+
+fn read_schedule(take saved: SavedSchedule?, first_open: Int) -> Schedule? {
+  SavedSchedule { time_off } = saved else return Schedule {}
+  if time_off.any(range => range.first < first_open) { return none }
+  Schedule { time_off: try Bookings.from_sorted(time_off) }
 }
 
 pub Tracker is Json, Bytes

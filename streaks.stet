@@ -8,16 +8,18 @@ pub module
 
 must only panic explicitly
 
-part follows, saving
+part follows, saving, scheduling
 
 import bytes { Bytes }
 import json { Json }
+import ./bookings { Bookings }
 import ./definition {
   Standing, blank, first_short_in, held, is_due, is_sound, met_by, needed_by, on_many_met, replay,
   reported, rests_in, standing_before, survives_a_miss, total_of,
 }
 import ./lemmas { idle_stretch, open_stretch, quiet_stretch, replay_in_two, replays_agree }
 import ./rules as settings
+import ./schedule { Schedule }
 import ./tally { Tally, add_counts }
 
 pub type Rules = settings.Rules
@@ -103,6 +105,7 @@ pub type Tracker {
 
   closed: Tally,
   open: Progress,
+  schedule: Schedule,
 }
   claim every period, total in @open {
     @now - @rules.allowance <= period <= @now and total <= @rules.quota
@@ -115,7 +118,7 @@ pub type Tracker {
 pub fn Tracker.new(take rules: Rules, now: Int) -> Tracker {
   claim result.follows([]) and result.rules == old rules and result.now == now
 
-  Tracker { rules, now, closed: Tally {}, open: Map() }
+  Tracker { rules, now, closed: Tally {}, open: Map(), schedule: Schedule {} }
 }
 
 // Builds a tracker from a log in any order, as if each activity had been reported on time. Nothing
@@ -145,10 +148,10 @@ pub fn Tracker.from_history(take rules: Rules, history: [Activity], now: Int) ->
   }
 
   first_open = rules.first_open(now)
-  closed = close_periods(rules, Tally {}, progress, Int.min_value(), first_open)
+  closed = close_periods(rules, Schedule {}, Tally {}, progress, Int.min_value(), first_open)
   proof totals_carry_on(rules, history, progress, now, now, Int.min_value(), first_open)
   progress.retain((period, _) => period >= first_open)
-  Tracker { rules, now, closed, open: progress }
+  Tracker { rules, now, closed, open: progress, schedule: Schedule {} }
 }
 
 // The earliest period that activity can still be recorded for.
@@ -195,8 +198,9 @@ pub fn Tracker.advance(edit self, to: Int) fails WentBack {
   if to < @now { fail WentBack { now: @now, to } }
 
   first_open = @rules.first_open(to)
-  @closed = close_periods(@rules, @closed, @open, @first_open(), first_open)
+  @closed = close_periods(@rules, @schedule, @closed, @open, @first_open(), first_open)
   @open.retain((period, _) => period >= first_open)
+  @schedule.forget_before(first_open)
   @now = to
   prove every history: List<Activity> {
     if (old self).follows(history) { @follows(history) }
@@ -259,8 +263,10 @@ pub fn Tracker.needed_in(self, period: Int) -> NonNegative? {
   if period < @first_open() { none } else { @shortfall(period) }
 }
 
+fn Tracker.is_rest(self, period: Int) -> Bool { @schedule.is_rest(@rules, period) }
+
 fn Tracker.shortfall(self, period: Int) -> NonNegative {
-  if @rules.is_rest(period) { 0 } else { @rules.quota - total_in(@open, period) }
+  if @is_rest(period) { 0 } else { @rules.quota - total_in(@open, period) }
 }
 
 // Where a walk through the periods came to one that's short, if it did, and the tally up to there.
@@ -285,16 +291,20 @@ fn Tracker.first_short(self, from: Int) -> Int? {
     if @shortfall(period) > 0 { result is some(first) and first <= period }
   }
 
-  if not settings.has_work(@rules.pattern) { return none }
+  var next = from
+  loop {
+    decreases Int.max_value() - next
 
-  var period = from
-  while @shortfall(period) == 0 {
-    decreases Int.max_value() - period
+    // A stretch that has work is short within one round of its pattern after the last met period.
+    stretch = @schedule.stretch_from(@rules, next)
+    if settings.has_work(stretch.pattern) {
+      for period in next..=stretch.last {
+        if @shortfall(period) > 0 { return period }
+      }
+    }
 
-    period = try period.checked_add(1)
+    next = try stretch.last.checked_add(1)
   }
-
-  period
 }
 
 // The closed tally, with the met open periods up to and including `last` added to it.
@@ -303,8 +313,7 @@ fn Tracker.tally_through(self, last: Int) -> Tally {
 
   quota = @rules.quota
   met_count = @open.count((period, total) => period <= last and total >= quota)
-  is_all_rest =
-    @open.all((period, total) => period > last or total < quota or @rules.is_rest(period))
+  is_all_rest = @open.all((period, total) => period > last or total < quota or @is_rest(period))
   var tally = @closed
   for done in 0..met_count {
     invariant tally.standing() == on_many_met(@rules, @closed.standing(), done, is_all_rest)
@@ -352,7 +361,14 @@ fn add_progress(edit progress: Progress, activity: Activity, quota: Positive) {
 
 // Adds the periods in from..to to a tally. It steps from one met period to the next, so a long
 // silence costs no more than a short one.
-fn close_periods(rules: Rules, before: Tally, progress: Progress, from: Int, to: Int) -> Tally {
+fn close_periods(
+  rules: Rules,
+  schedule: Schedule,
+  before: Tally,
+  progress: Progress,
+  from: Int,
+  to: Int,
+) -> Tally {
   require from <= to
   proved require is_sound(rules, before.standing())
   spec all_met = met_in(progress, rules.quota)
@@ -370,8 +386,8 @@ fn close_periods(rules: Rules, before: Tally, progress: Progress, from: Int, to:
     }
 
     proof quiet_stretch(rules, before.standing(), all_met, to, from, next, period)
-    tally = tally.after_missed(rules, settings.work_between(rules.pattern, next, period))
-    tally = tally.after_met(rules, rules.is_rest(period))
+    tally = tally.after_missed(rules, schedule.work_between(rules, next, period))
+    tally = tally.after_met(rules, schedule.is_rest(rules, period))
     next = period + 1
   }
 
@@ -382,7 +398,7 @@ fn close_periods(rules: Rules, before: Tally, progress: Progress, from: Int, to:
   }
 
   proof quiet_stretch(rules, before.standing(), all_met, to, from, next, to)
-  tally.after_missed(rules, settings.work_between(rules.pattern, next, to))
+  tally.after_missed(rules, schedule.work_between(rules, next, to))
 }
 
 // The periods in from..to that met the quota, in order.

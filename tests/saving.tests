@@ -1,7 +1,7 @@
 import bytes
 import codec
 import json
-import streaks { Activity, Rules, Status, Tracker }
+import streaks { Activity, Rules, Status, TimeOff, Tracker }
 
 // Users keep this text, so a change that stops it from being read would lose their streaks.
 const saved = `{"rules":{"quota":5,"pattern":["work","work","rest"],"skip_every":2,"allowance":1},`
@@ -25,8 +25,11 @@ test "a saved tracker carries on where it left off" {
   expect tracker.status().current == 3 and tracker.status().skips == 0
 }
 
-test "bytes that the first release saved are still read and written" {
-  expect codec.hex(bytes.encode(sample())) == saved_hex
+test "bytes that the first release saved are still read, and written with one more field" {
+  // A record in bytes names all its fields, so there's now a fifth, `schedule` (ea65), with none
+  // (e0).
+  expect codec.hex(bytes.encode(sample()))
+    == saved_hex.replace("8497172f27", "8597172f27ea65").replace("2ad705", "2ad705e0")
   expect bytes.try_decode<Tracker>(codec.from_hex(saved_hex) else panic("it's hex")) == sample()
 }
 
@@ -110,4 +113,29 @@ test "the highest counts that are read have room to grow" {
 
   // The reader of bytes has the same limit.
   expect bytes.try_decode<Tracker>(bytes.encode(tracker)) is none
+}
+
+const with_schedule = saved.replace("]]}", `]],"schedule":{"time_off":[`)
+  + `{"first":4,"last":6},{"first":8,"last":9}]}}`
+
+test "a save keeps time off" {
+  var tracker = sample()
+  tracker.book_time_off(TimeOff { first: 4, last: 9 })
+  tracker.cancel_time_off(TimeOff { first: 7, last: 7 })
+  expect json.encode(tracker) == with_schedule
+  expect json.decode_strict<Tracker>(with_schedule) == tracker
+  expect bytes.try_decode<Tracker>(bytes.encode(tracker)) == tracker
+}
+
+test "saved time off that's closed, backward, out of order or incomplete is refused" {
+  (good, bad) = each(
+    (`"first":4`, `"first":3`),
+    (`"last":9`, `"last":7`),
+    (`"first":8`, `"first":5`),
+    (`"first":8`, `"first":7`),
+    (`,"last":9`, ""),
+    ("time_off", "time_of"),
+  )
+
+  expect json.decode<Tracker>(with_schedule.replace(good, bad)) fails json.Error { .. }
 }

@@ -1,0 +1,43 @@
+// The calls that change a running tracker's schedule.
+
+part of streaks
+
+pub type TimeOff = bookings.TimeOff
+
+// Why a change to the schedule wasn't made.
+pub type ScheduleRefusal =
+  | backward(first: Int, last: Int)
+  | too_late(period: Int, first_open: Int)
+  | already_begun(period: Int, now: Int)
+
+ScheduleRefusal is Shown {
+  fn text(self) -> Text {
+    match self {
+      :backward(first, last) => "the range from {first} to {last} ends before it begins"
+      :too_late(period, first_open) => "{Refusal.too_late(period, first_open)}"
+      :already_begun(period, now) =>
+        "period {period} has already begun, as the current period is {now}"
+    }
+  }
+}
+
+// Makes some open or future periods rest periods, whatever their pattern says. Their activity
+// stays.
+pub fn Tracker.book_time_off(edit self, range: TimeOff) fails ScheduleRefusal {
+  refuse_backward(range)
+  if range.first < @first_open() { fail :too_late(range.first, @first_open()) }
+
+  @schedule.time_off.add(range)
+}
+
+// Has some future periods follow their pattern again, whichever of them were booked.
+pub fn Tracker.cancel_time_off(edit self, range: TimeOff) fails ScheduleRefusal {
+  refuse_backward(range)
+  if range.first <= @now { fail :already_begun(range.first, @now) }
+
+  @schedule.time_off.remove(range)
+}
+
+fn refuse_backward(range: TimeOff) fails ScheduleRefusal {
+  if range.last < range.first { fail :backward(range.first, range.last) }
+}

@@ -1,0 +1,116 @@
+import streaks { Activity, Due, Rules, ScheduleRefusal, Status, TimeOff, Tracker }
+
+const weekdays = Rules { pattern: [:work, :work, :work, :work, :work, :rest, :rest] }
+
+fn off(first: Int, last: Int) -> TimeOff { TimeOff { first, last } }
+
+// Moves to each period, and records the quota that the tracker started with.
+fn meet(edit tracker: Tracker, periods: [Int]) {
+  for period in periods {
+    tracker.advance(to: period)
+    tracker.record(Activity { period, amount: tracker.rules.quota })
+  }
+}
+
+fn having_met(periods: [Int], rules: Rules = Rules {}) -> Tracker {
+  var tracker = Tracker(rules, now: 0)
+  meet(edit tracker, periods)
+  tracker
+}
+
+test "a streak carries on across time off" {
+  var tracker = having_met([0, 1, 2, 3, 4], weekdays)
+  tracker.book_time_off(off(7, 18))
+  expect tracker.status().next_due?.period == 21
+  meet(edit tracker, [21])
+  expect tracker.status().current == 6
+}
+
+test "a sick day can be booked late, within the allowance" {
+  var unbooked = having_met([0, 1, 3], Rules { skip_every: 2, allowance: 1 })
+  var tracker = copy unbooked
+  tracker.book_time_off(off(2, 2))
+  tracker.advance(to: 4)
+  expect tracker.status() is Status { current: 3, skips: 1, gap: 0, .. }
+  unbooked.advance(to: 4)
+  expect unbooked.status().skips == 0
+
+  before = copy tracker
+  expect tracker.book_time_off(off(2, 5)) fails :too_late(2, 3)
+  expect tracker.book_time_off(off(6, 5)) fails :backward(6, 5)
+  expect tracker.book_time_off(off(2, 1)) fails :backward(2, 1)
+  expect tracker == before
+}
+
+test "a gap runs on across time off, even if that's met" {
+  var tracker = having_met([0, 1], Rules { skip_every: 2 })
+  tracker.advance(to: 3)
+  tracker.book_time_off(off(3, 5))
+  meet(edit tracker, [4])
+  tracker.advance(to: 6)
+  expect tracker.status() is Status { current: 3, skips: 1, gap: 1, .. }
+  expect tracker.status().next_due == Due { period: 6, amount: 1, can_skip: false }
+
+  var missed = copy tracker
+  meet(edit tracker, [6])
+  expect tracker.status() is Status { current: 4, skips: 1, gap: 0, .. }
+  missed.advance(to: 7)
+  expect missed.status() is Status { current: 0, longest: 3, skips: 1, gap: 0, .. }
+}
+
+test "booking a met period leaves the gap that it paid for to the next work period" {
+  var tracker = having_met([0, 1, 2, 4], Rules { skip_every: 3 })
+  expect tracker.status() is Status { current: 4, skips: 0, gap: 0, .. }
+  tracker.book_time_off(off(4, 4))
+  expect tracker.status() is Status { current: 4, skips: 1, gap: 1, .. }
+  meet(edit tracker, [5])
+  expect tracker.status() is Status { current: 5, skips: 0, gap: 0, .. }
+}
+
+test "part of a very long booking can be canceled, but only in the future" {
+  far = 1_000_000_000_000_000
+  var tracker = having_met([0])
+  tracker.book_time_off(off(1, far))
+  expect tracker.status().next_due?.period == far + 1
+  tracker.cancel_time_off(off(5, 6))
+  expect tracker.status().next_due?.period == 5
+
+  before = copy tracker
+  expect tracker.cancel_time_off(off(0, 3)) fails :already_begun(0, 0)
+  expect tracker.cancel_time_off(off(3, 2)) fails :backward(3, 2)
+  expect tracker == before
+
+  meet(edit tracker, [5, 6, far + 1])
+  expect tracker.status().current == 4
+}
+
+test "time off can cover every period that there is" {
+  first = Int.min_value()
+  last = Int.max_value()
+  var tracker = Tracker(Rules { allowance: each(0, 1, last) }, now: first)
+  meet(edit tracker, [first])
+  tracker.book_time_off(off(first, last))
+  expect tracker.status().next_due is none
+  tracker.cancel_time_off(off(last, last))
+  expect tracker.status().next_due?.period == last
+  meet(edit tracker, [last])
+  expect tracker.status() is Status { current: 2, next_due: none, .. }
+}
+
+test "time off is forgotten as it closes" {
+  var tracker = Tracker(Rules { allowance: 1 }, now: 0)
+  for week in 0..100 { tracker.book_time_off(off(7 * week, 7 * week + 4)) }
+  tracker.advance(to: 696)
+
+  var fresh = Tracker(tracker.rules, now: 696)
+  fresh.book_time_off(off(695, 697))
+  expect tracker == fresh
+}
+
+test "a schedule's refusals read as sentences" {
+  expect "{ScheduleRefusal.backward(6, 5)}" == "the range from 6 to 5 ends before it begins"
+  expect "{ScheduleRefusal.too_late(2, 3)}"
+    == "period 2 is closed, as the allowance reaches back only to 3"
+  expect "{ScheduleRefusal.already_begun(3, 4)}"
+    == "period 3 has already begun, as the current period is 4"
+}
