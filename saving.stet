@@ -14,7 +14,7 @@ data SavedRules {
 
 data SavedTally { streak: NonNegative, longest: NonNegative, skips: NonNegative, gap: NonNegative }
 
-data SavedSchedule { time_off: List<TimeOff> }
+data SavedSchedule { time_off: List<TimeOff>, goal_changes: List<GoalChange> }
 
 data SavedTracker {
   rules: SavedRules,
@@ -43,7 +43,7 @@ pub Tracker is StandIn {
     }
   }
 
-  rejection = "must have counts and open periods that fit its rules"
+  rejection = "must have counts, open periods and a schedule that fit its rules"
 
   fn from_stand_in(take saved: SavedTracker) -> Tracker? {
     claim if result is some(tracker) { tracker.has_room_to_count() }
@@ -60,9 +60,8 @@ pub Tracker is StandIn {
 
     // Beyond a full hand, one skip may be waiting for each miss in the gap.
     if max_skips is some(most) and (gap > most or skips - gap > most) { return none }
-    if open.any((period, total) => period < first_open or period > now or total > quota) {
-      return none
-    }
+    if open.any((period, total) => period < first_open or period > now) { return none }
+    if open.any((period, total) => total > schedule.quota(rules, period)) { return none }
 
     Tracker { rules, now, closed: Tally { streak, longest, skips, gap }, open, schedule }
   }
@@ -70,13 +69,18 @@ pub Tracker is StandIn {
 
 fn saved_schedule(schedule: Schedule) -> SavedSchedule? {
   if schedule == Schedule {} { return none }
-  SavedSchedule { time_off: schedule.time_off.ranges }
+  SavedSchedule { time_off: schedule.time_off.ranges, goal_changes: schedule.goals.changes }
 }
 
+// Returns none if the schedule is out of order, or has anything that concerns only closed periods.
 fn read_schedule(take saved: SavedSchedule?, first_open: Int) -> Schedule? {
-  SavedSchedule { time_off } = saved else return Schedule {}
+  SavedSchedule { time_off, goal_changes } = saved else return Schedule {}
   if time_off.any(range => range.first < first_open) { return none }
-  Schedule { time_off: try Bookings.from_sorted(time_off) }
+  if goal_changes.get(1) is some(second) and second.from <= first_open { return none }
+  Schedule {
+    time_off: try Bookings.from_sorted(time_off),
+    goals: try Goals.from_sorted(goal_changes),
+  }
 }
 
 pub Tracker is Json, Bytes

@@ -1,25 +1,29 @@
-// What's asked of each period, once time off is laid over the rules.
+// What's asked of each period, once time off is laid over its goal.
 
 import ./bookings { Bookings, TimeOff }
-import ./rules { PeriodKind, Rules, is_rest_in, work_between }
+import ./goals { Goals, Stretch }
+import ./rules { PeriodKind, Positive, Rules, is_rest_in, work_between }
 
-internal data Schedule { time_off: Bookings = Bookings() }
+internal data Schedule { time_off: Bookings = Bookings(), goals: Goals = Goals() }
 
-internal fn Schedule.is_rest(self, rules: Rules, period: Int) -> Bool {
-  @time_off.has(period) or is_rest_in(rules.pattern, period)
+internal fn Schedule.quota(self, rules: Rules, period: Int) -> Positive {
+  @goals.stretch_from(rules, period).quota
 }
 
-// Some periods in a row that follow one pattern, up to and including `last`.
-internal data Stretch { pattern: [PeriodKind], last: Int }
+internal fn Schedule.is_rest(self, rules: Rules, period: Int) -> Bool {
+  @time_off.has(period) or is_rest_in(@goals.stretch_from(rules, period).pattern, period)
+}
 
 const all_rest: List<PeriodKind> = [:rest]
 
 // The stretch from this period to wherever the schedule next changes.
 internal fn Schedule.stretch_from(self, rules: Rules, period: Int) -> Stretch {
-  match @time_off.at_or_after(period) {
-    some(range) if range.first <= period => Stretch { pattern: all_rest, last: range.last }
-    some(range) => Stretch { pattern: rules.pattern, last: range.first - 1 }
-    none => Stretch { pattern: rules.pattern, last: Int.max_value() }
+  goal = @goals.stretch_from(rules, period)
+  range = @time_off.at_or_after(period) else return goal
+  if range.first <= period {
+    Stretch { ..goal, pattern: all_rest, last: min(goal.last, range.last) }
+  } else {
+    Stretch { ..goal, last: min(goal.last, range.first - 1) }
   }
 }
 
@@ -40,6 +44,7 @@ internal fn Schedule.work_between(self, rules: Rules, from: Int, to: Int) -> i12
 
 // Drops whatever concerns only earlier periods.
 internal fn Schedule.forget_before(edit self, period: Int) {
+  @goals.forget_before(period)
   if period > Int.min_value() {
     @time_off.remove(TimeOff { first: Int.min_value(), last: period - 1 })
   }

@@ -3,6 +3,7 @@
 part of streaks
 
 pub type TimeOff = bookings.TimeOff
+pub type GoalChange = goals.GoalChange
 
 // Why a change to the schedule wasn't made.
 pub type ScheduleRefusal =
@@ -36,6 +37,14 @@ pub fn Tracker.cancel_time_off(edit self, range: TimeOff) fails ScheduleRefusal 
   if range.first <= @now { fail :already_begun(range.first, @now) }
 
   @schedule.time_off.remove(range)
+}
+
+// Sets the quota and the pattern from a future period on, until the next change starts. It replaces
+// any change for the same period.
+pub fn Tracker.change_goal(edit self, change: GoalChange) fails ScheduleRefusal {
+  if change.from <= @now { fail :already_begun(change.from, @now) }
+
+  @schedule.goals.put(change)
 }
 
 fn refuse_backward(range: TimeOff) fails ScheduleRefusal {

@@ -17,6 +17,7 @@ import ./definition {
   Standing, blank, first_short_in, held, is_due, is_sound, met_by, needed_by, on_many_met, replay,
   reported, rests_in, standing_before, survives_a_miss, total_of,
 }
+import ./goals { Goals }
 import ./lemmas { idle_stretch, open_stretch, quiet_stretch, replay_in_two, replays_agree }
 import ./rules as settings
 import ./schedule { Schedule }
@@ -92,12 +93,13 @@ WentBack is Shown {
   fn text(self) -> Text { "can't go back from period {@now} to {@to}" }
 }
 
-// The total for each period that has activity. A total stops at the quota, since more changes
-// nothing, and so it can't overflow.
+// The total for each period that has activity. A total stops at its period's quota, so it can't
+// overflow. More would change nothing, since the quota is fixed once the period has begun.
 type Progress = Map<Int, NonNegative>
 
-// Follows one goal.
+// Follows one streak.
 pub type Tracker {
+  // What the tracker started with. A change of goal leaves these as they are.
   pub readonly rules: Rules,
 
   // The current period.
@@ -108,7 +110,7 @@ pub type Tracker {
   schedule: Schedule,
 }
   claim every period, total in @open {
-    @now - @rules.allowance <= period <= @now and total <= @rules.quota
+    @now - @rules.allowance <= period <= @now and total <= @schedule.quota(@rules, period)
   }
   claim if @rules.max_skips is some(most) {
     @closed.gap <= most and @closed.skips - @closed.gap <= most
@@ -177,7 +179,7 @@ pub fn Tracker.record(edit self, activity: Activity) fails Refusal {
   }
 
   if refusal(activity, @first_open(), @now) is some(reason) { fail reason }
-  add_progress(edit @open, activity, @rules.quota)
+  add_progress(edit @open, activity, @quota(activity.period))
   prove every history: List<Activity> {
     if (old self).follows(history) { @follows(history + [activity]) }
   } by {
@@ -236,7 +238,7 @@ pub fn Tracker.status(self) -> Status {
   settled = @walk_from(@first_open())
   at_stake = @first_at_stake()
   due = if at_stake == @first_open() { settled } else { @walk_from(at_stake) }
-  met_count = @open.count((_, total) => total >= @rules.quota)
+  met_count = @open.count((period, total) => total >= @quota(period))
   current = add_counts(@closed.streak, met_count)
 
   proof open_stretch(@rules, @closed.standing(), @met(), @first_open(), @now + 1)
@@ -263,10 +265,12 @@ pub fn Tracker.needed_in(self, period: Int) -> NonNegative? {
   if period < @first_open() { none } else { @shortfall(period) }
 }
 
+fn Tracker.quota(self, period: Int) -> Positive { @schedule.quota(@rules, period) }
+
 fn Tracker.is_rest(self, period: Int) -> Bool { @schedule.is_rest(@rules, period) }
 
 fn Tracker.shortfall(self, period: Int) -> NonNegative {
-  if @is_rest(period) { 0 } else { @rules.quota - total_in(@open, period) }
+  if @is_rest(period) { 0 } else { @quota(period) - total_in(@open, period) }
 }
 
 // Where a walk through the periods came to one that's short, if it did, and the tally up to there.
@@ -311,9 +315,9 @@ fn Tracker.first_short(self, from: Int) -> Int? {
 fn Tracker.tally_through(self, last: Int) -> Tally {
   claim result.standing() == @standing_at(last + 1)
 
-  quota = @rules.quota
-  met_count = @open.count((period, total) => period <= last and total >= quota)
-  is_all_rest = @open.all((period, total) => period > last or total < quota or @is_rest(period))
+  met_count = @open.count((period, total) => period <= last and total >= @quota(period))
+  is_all_rest =
+    @open.all((period, total) => period > last or total < @quota(period) or @is_rest(period))
   var tally = @closed
   for done in 0..met_count {
     invariant tally.standing() == on_many_met(@rules, @closed.standing(), done, is_all_rest)
@@ -336,7 +340,7 @@ fn Tracker.first_at_stake(self) -> Int {
 
   if @closed.streak > 0 { return @first_open() }
 
-  earlier = met_periods(@open, @rules.quota, @first_open(), @now)
+  earlier = met_periods(@rules, @schedule, @open, @first_open(), @now)
 
   // The prover needs a long search without this step.
   prove every period in @met() { period == @now or earlier.has(period) }
@@ -375,7 +379,7 @@ fn close_periods(
   claim result.standing() == replay(rules, before.standing(), all_met, to, from, to)
 
   var tally = before, next = from
-  met = met_periods(progress, rules.quota, from, to)
+  met = met_periods(rules, schedule, progress, from, to)
   for at, period in met {
     invariant from <= next <= to and next == if at == 0 { from } else { met[at - 1] + 1 }
     invariant tally.standing() == replay(rules, before.standing(), all_met, to, from, next)
@@ -401,15 +405,24 @@ fn close_periods(
   tally.after_missed(rules, schedule.work_between(rules, next, to))
 }
 
-// The periods in from..to that met the quota, in order.
-fn met_periods(progress: Progress, quota: Positive, from: Int, to: Int) -> List<Int> {
+// The periods in from..to that met their quotas, in order.
+fn met_periods(
+  rules: Rules,
+  schedule: Schedule,
+  progress: Progress,
+  from: Int,
+  to: Int,
+) -> List<Int> {
   claim every period: Int {
-    result.has(period) == (from <= period < to and total_in(progress, period) >= quota)
+    result.has(period)
+      == (from <= period < to and total_in(progress, period) >= schedule.quota(rules, period))
   }
 
   claim every i in 0..result.size {
     every j in 0..i { result[j] < result[i] }
   }
 
-  progress.keys().filter(period => from <= period < to and progress[period] >= quota).sorted()
+  progress.keys()
+    .filter(period => from <= period < to and progress[period] >= schedule.quota(rules, period))
+    .sorted()
 }

@@ -1,7 +1,7 @@
 import bytes
 import codec
 import json
-import streaks { Activity, Rules, Status, TimeOff, Tracker }
+import streaks { Activity, Due, GoalChange, Rules, Status, TimeOff, Tracker }
 
 // Users keep this text, so a change that stops it from being read would lose their streaks.
 const saved = `{"rules":{"quota":5,"pattern":["work","work","rest"],"skip_every":2,"allowance":1},`
@@ -116,12 +116,15 @@ test "the highest counts that are read have room to grow" {
 }
 
 const with_schedule = saved.replace("]]}", `]],"schedule":{"time_off":[`)
-  + `{"first":4,"last":6},{"first":8,"last":9}]}}`
+  + `{"first":4,"last":6},{"first":8,"last":9}],"goal_changes":[`
+  + `{"from":6,"quota":2,"pattern":[]},{"from":9,"quota":7,"pattern":["rest"]}]}}`
 
-test "a save keeps time off" {
+test "a save keeps the schedule" {
   var tracker = sample()
   tracker.book_time_off(TimeOff { first: 4, last: 9 })
   tracker.cancel_time_off(TimeOff { first: 7, last: 7 })
+  tracker.change_goal(GoalChange { from: 9, quota: 7, pattern: [:rest] })
+  tracker.change_goal(GoalChange { from: 6, quota: 2, pattern: [] })
   expect json.encode(tracker) == with_schedule
   expect json.decode_strict<Tracker>(with_schedule) == tracker
   expect bytes.try_decode<Tracker>(bytes.encode(tracker)) == tracker
@@ -138,4 +141,39 @@ test "saved time off that's closed, backward, out of order or incomplete is refu
   )
 
   expect json.decode<Tracker>(with_schedule.replace(good, bad)) fails json.Error { .. }
+}
+
+test "saved goals that are closed, out of order, incomplete or below a total are refused" {
+  (good, bad) = each(
+    (
+      `[{"from":6`,
+      `[{"from":1,"quota":5,"pattern":[]},{"from":4,"quota":5,"pattern":[]},{"from":6`,
+    ),
+    (`"from":9`, `"from":6`),
+    (`"from":9`, `"from":5`),
+    (`"quota":7`, `"quota":0`),
+    (`"quota":7,`, ""),
+    (`,"pattern":[]`, ""),
+    ("goal_changes", "goals"),
+    (`"from":6`, `"from":4`),
+  )
+
+  expect json.decode<Tracker>(with_schedule.replace(good, bad)) fails json.Error { .. }
+}
+
+test "a save from before there were schedules can be given one" {
+  var tracker = json.decode_strict<Tracker>(
+    `{"rules":{"quota":20,"pattern":[],"skip_every":2,"max_skips":3,"allowance":1},"now":0,`
+      + `"closed":{"streak":0,"longest":0,"skips":0,"gap":0},"open":[[0,20]]}`
+  )
+
+  hex = "8497172f2746b22bbb62001485be712d7af77d148603db02010360140084901a9c3abb4bd86900000000"
+  expect bytes.try_decode<Tracker>(codec.from_hex(hex) else panic("it's hex")) == tracker
+
+  tracker.book_time_off(TimeOff { first: 1, last: 2 })
+  tracker.change_goal(GoalChange { from: 3, quota: 30, pattern: [] })
+  back = json.decode_strict<Tracker>(json.encode(tracker))
+  expect bytes.try_decode<Tracker>(bytes.encode(tracker)) == back
+  expect back.status().current == 1
+  expect back.status().next_due == Due { period: 3, amount: 30, can_skip: false }
 }
