@@ -1,9 +1,15 @@
-// The calls that change a running tracker's schedule.
+// The calls that read and change a running tracker's schedule.
 
 part of streaks
 
 pub type TimeOff = bookings.TimeOff
 pub type GoalChange = goals.GoalChange
+
+// Time off wins over rest by the pattern.
+pub type ScheduledKind = work | rest | time_off
+
+// What the schedule says of a period. Rest and time off have a quota too, since they can be met.
+pub data Scheduled is Json { quota: Positive, kind: ScheduledKind }
 
 // Why a change to the schedule wasn't made.
 pub type ScheduleRefusal =
@@ -20,6 +26,15 @@ ScheduleRefusal is Shown {
         "period {period} has already begun, as the current period is {now}"
     }
   }
+}
+
+// What an open or future period asks for. Returns none for a closed one.
+pub fn Tracker.scheduled(self, period: Int) -> Scheduled? {
+  if period < @first_open() { return none }
+
+  quota = @quota(period)
+  if @schedule.time_off.has(period) { return Scheduled { quota, kind: :time_off } }
+  Scheduled { quota, kind: if @is_rest(period) { :rest } else { :work } }
 }
 
 // Makes some open or future periods rest periods, whatever their pattern says. Their activity

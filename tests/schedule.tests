@@ -1,5 +1,6 @@
 import streaks {
-  Activity, Due, GoalChange, PeriodKind, Rules, ScheduleRefusal, Status, TimeOff, Tracker,
+  Activity, Due, GoalChange, PeriodKind, Rules, ScheduleRefusal, Scheduled, Status, TimeOff,
+  Tracker,
 }
 
 const weekdays = Rules { pattern: [:work, :work, :work, :work, :work, :rest, :rest] }
@@ -28,6 +29,9 @@ test "a streak carries on across time off" {
   var tracker = having_met([0, 1, 2, 3, 4], weekdays)
   tracker.book_time_off(off(7, 18))
   expect tracker.status().next_due?.period == 21
+  expect tracker.scheduled(12)?.kind == :time_off
+  expect tracker.scheduled(19)?.kind == :rest
+  expect tracker.scheduled(21)?.kind == :work
   meet(edit tracker, [21])
   expect tracker.status().current == 6
 }
@@ -46,6 +50,8 @@ test "a sick day can be booked late, within the allowance" {
   expect tracker.book_time_off(off(6, 5)) fails :backward(6, 5)
   expect tracker.book_time_off(off(2, 1)) fails :backward(2, 1)
   expect tracker == before
+  expect tracker.scheduled(5)?.kind == :work
+  expect tracker.scheduled(2) is none
 }
 
 test "a gap runs on across time off, even if that's met" {
@@ -80,6 +86,7 @@ test "part of a very long booking can be canceled, but only in the future" {
   expect tracker.status().next_due?.period == far + 1
   tracker.cancel_time_off(off(5, 6))
   expect tracker.status().next_due?.period == 5
+  expect tracker.scheduled(each(1, 4, 7))?.kind == :time_off
 
   before = copy tracker
   expect tracker.cancel_time_off(off(0, 3)) fails :already_begun(0, 0)
@@ -122,6 +129,7 @@ test "each period is judged by its own goal, even when it's reported late" {
   tracker.record(Activity { period: 5, amount: 20 })
   expect tracker.status() is Status { current: 5, confirmed_longest: 4, skips: 1, needed: 10, .. }
   expect tracker.status().next_due == Due { period: 5, amount: 10, can_skip: true }
+  expect tracker.scheduled(4)?.quota == 20 and tracker.scheduled(5)?.quota == 30
 
   tracker.record(Activity { period: 5, amount: 10 })
   expect tracker.status() is Status { current: 6, skips: 2, .. }
@@ -137,6 +145,7 @@ test "goals can be changed in any order, and a second for a period replaces the 
   expect tracker.status().next_due == Due { period: 14, amount: 5, can_skip: false }
   tracker.change_goal(goal(from: 10, quota: 7))
   expect tracker.status().next_due == Due { period: 10, amount: 7, can_skip: false }
+  expect tracker.scheduled(11) == Scheduled { quota: 7, kind: :time_off }
 
   before = copy tracker
   expect tracker.change_goal(goal(from: 0, quota: 1)) fails :already_begun(0, 0)
