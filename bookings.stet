@@ -16,6 +16,16 @@ internal type Bookings { pub readonly ranges: List<TimeOff> }
 
 internal fn Bookings.new() -> Bookings { Bookings { ranges: [] } }
 
+// Takes ranges in any order. They're sorted first so that each goes at the end, and moves no
+// others.
+internal fn Bookings.from_log(log: [TimeOff]) -> Bookings {
+  require log.all(range => range.first <= range.last)
+
+  var bookings = Bookings()
+  for range in log.sorted_by(range => range.first) { bookings.add(range) }
+  bookings
+}
+
 // Returns none unless the ranges are as they'd be kept.
 internal fn Bookings.from_sorted(take ranges: List<TimeOff>) -> Bookings? {
   for at, range in ranges {

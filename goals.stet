@@ -18,6 +18,14 @@ internal data Stretch { quota: Positive, pattern: [PeriodKind], last: Int }
 
 internal fn Goals.new() -> Goals { Goals { changes: [] } }
 
+// Takes changes in any order. They're sorted first so that each goes at the end, and moves no
+// others. The sort is stable, so the later of two for one period still wins.
+internal fn Goals.from_log(log: [GoalChange]) -> Goals {
+  var goals = Goals()
+  for change in log.sorted_by(change => change.from) { goals.put(change) }
+  goals
+}
+
 // Returns none unless each change starts later than the one before.
 internal fn Goals.from_sorted(take changes: List<GoalChange>) -> Goals? {
   for at, change in changes {

@@ -141,19 +141,43 @@ pub fn Tracker.from_history(take rules: Rules, history: [Activity], now: Int) ->
     result.follows(history) and result.rules == old rules and result.now == now
   }
 
+  Tracker.from_log(rules, Schedule {}, history, now)
+}
+
+// Builds a tracker as `from_history` does, with time off and changes of goal for any periods, past
+// ones too. Of two changes for one period, the later in the list wins.
+pub fn Tracker.from_scheduled_history(
+  take rules: Rules,
+  history: [Activity],
+  time_off: [TimeOff],
+  goal_changes: [GoalChange],
+  now: Int,
+) -> Tracker fails Refusal | ScheduleRefusal {
+  for range in time_off { refuse_backward(range) }
+  schedule = Schedule { time_off: Bookings.from_log(time_off), goals: Goals.from_log(goal_changes) }
+  Tracker.from_log(rules, schedule, history, now)
+}
+
+fn Tracker.from_log(
+  take rules: Rules,
+  take schedule: Schedule,
+  history: [Activity],
+  now: Int,
+) -> Tracker fails Refusal {
   var progress = Progress()
   for at, activity in history {
     invariant sums_up(progress, rules, history[..at], from: Int.min_value())
 
     if refusal(activity, Int.min_value(), now) is some(reason) { fail reason }
-    add_progress(edit progress, activity, rules.quota)
+    add_progress(edit progress, activity, schedule.quota(rules, activity.period))
   }
 
   first_open = rules.first_open(now)
-  closed = close_periods(rules, Schedule {}, Tally {}, progress, Int.min_value(), first_open)
+  closed = close_periods(rules, schedule, Tally {}, progress, Int.min_value(), first_open)
   proof totals_carry_on(rules, history, progress, now, now, Int.min_value(), first_open)
   progress.retain((period, _) => period >= first_open)
-  Tracker { rules, now, closed, open: progress, schedule: Schedule {} }
+  schedule.forget_before(first_open)
+  Tracker { rules, now, closed, open: progress, schedule }
 }
 
 // The earliest period that activity can still be recorded for.
