@@ -3,31 +3,56 @@
 
 import bytes
 import json
-import streaks { Activity, Due, PeriodKind, Rules, Status, Tracker }
+import streaks { Activity, Due, GoalChange, PeriodKind, Rules, Scheduled, Status, TimeOff, Tracker }
 
 // Nothing happens before this period.
 const dawn = -10
 
-data Model { rules: Rules, now: Int, log: List<Activity> = [] }
+const longest_pattern = 4
+
+data Model {
+  rules: Rules,
+  now: Int,
+  log: List<Activity> = [],
+  time_off: Set<Int> = Set(),
+  changes: Map<Int, GoalChange> = Map(),
+}
+
+// Looks back from a period for the change that holds in it.
+fn Model.change(self, period: Int) -> read GoalChange? {
+  @changes.get(try @changes.keys().filter(from => from <= period).max())
+}
+
+fn Model.quota(self, period: Int) -> Int { @change(period)?.quota else @rules.quota }
 
 fn Model.total(self, period: Int) -> Int {
   @log.sum(activity => if activity.period == period { activity.amount } else { 0 })
 }
 
-fn Model.is_met(self, period: Int) -> Bool { @total(period) >= @rules.quota }
+fn Model.is_met(self, period: Int) -> Bool { @total(period) >= @quota(period) }
 
 fn Model.is_closed(self, period: Int) -> Bool { @now - period > @rules.allowance }
 
 fn Model.is_work(self, period: Int) -> Bool {
-  size = @rules.pattern.size
-  size == 0 or @rules.pattern[(period % size + size) % size] == :work
+  if @time_off.has(period) { return false }
+  pattern = if @change(period) is some(change) { change.pattern[..] } else { @rules.pattern[..] }
+  size = pattern.size
+  size == 0 or pattern[(period % size + size) % size] == :work
 }
 
 fn Model.is_due(self, period: Int) -> Bool { not @is_met(period) and @is_work(period) }
 
 fn Model.needed_in(self, period: Int) -> Int? {
   if @is_closed(period) { return none }
-  if @is_due(period) { @rules.quota - @total(period) } else { 0 }
+  if @is_due(period) { @quota(period) - @total(period) } else { 0 }
+}
+
+fn Model.scheduled(self, period: Int) -> Scheduled? {
+  if @is_closed(period) { return none }
+  Scheduled {
+    quota: @quota(period),
+    kind: if @is_work(period) { :work } else if @time_off.has(period) { :time_off } else { :rest },
+  }
 }
 
 data Count { current: Int, began: Int, longest: Int, skips: Int, gap: Int }
@@ -69,7 +94,9 @@ fn Model.count(self, last: Int) -> Count {
 }
 
 fn Model.next_due(self) -> Due? {
-  for period in @count(@now).began..=@now + @rules.pattern.size + 1 {
+  // After this nothing changes, so one more round of the longest pattern is enough.
+  horizon = max(@now, (@time_off.keys() + @changes.keys()).max() else @now)
+  for period in @count(@now).began..=horizon + longest_pattern + 1 {
     if @needed_in(period) is some(amount) and amount > 0 {
       // Let the period close short, and see what's left of the streak.
       later = Model { ..self, now: period + @rules.allowance + 1 }
@@ -103,7 +130,7 @@ fn Model.status(self) -> Status {
 
 // The numbers are small so that streaks, gaps and limits run into each other.
 type Few = Int where 0 <= it <= 3
-type Pattern = List<PeriodKind> where it.size <= 4
+type Pattern = List<PeriodKind> where it.size <= longest_pattern
 
 data SmallRules {
   extra_quota: Few,
@@ -155,36 +182,116 @@ fn advance_both(edit tracker: Tracker, edit model: Model, to: Int) {
 fn expect_agreement(tracker: Tracker, model: Model) {
   expect tracker.now == model.now
   expect tracker.status() == model.status()
-  for period in model.now - 4..=model.now + 2 {
+  for period in model.now - 4..=model.now + 8 {
+    expect tracker.scheduled(period) == model.scheduled(period)
     expect tracker.needed_in(period) == model.needed_in(period)
   }
+}
+
+fn take_step(edit tracker: Tracker, edit model: Model, step: Step) {
+  match step {
+    :record(lateness, amount) => {
+      activity = Activity { period: model.now - lateness, amount }
+      record_in_both(edit tracker, edit model, activity)
+    }
+    :advance(periods) => advance_both(edit tracker, edit model, to: model.now + periods)
+    :keep_up(periods) => for _ in 0..=periods {
+      activity = Activity { period: model.now, amount: model.quota(model.now) }
+      record_in_both(edit tracker, edit model, activity)
+      advance_both(edit tracker, edit model, to: model.now + 1)
+    }
+  }
+}
+
+fn expect_to_read_back(tracker: Tracker) {
+  expect json.try_decode<Tracker>(json.encode(tracker)) == tracker
+  expect bytes.try_decode<Tracker>(bytes.encode(tracker)) == tracker
 }
 
 test "a tracker agrees with the model after each call" (small: SmallRules, steps: Steps) {
   rules = small.rules()
   var tracker = Tracker(rules, now: -5), model = Model { rules, now: -5 }
   for step in steps {
-    match step {
-      :record(lateness, amount) => {
-        activity = Activity { period: model.now - lateness, amount }
-        record_in_both(edit tracker, edit model, activity)
-      }
-      :advance(periods) => advance_both(edit tracker, edit model, to: model.now + periods)
-      :keep_up(periods) => for _ in 0..=periods {
-        record_in_both(edit tracker, edit model, Activity {
-          period: model.now,
-          amount: rules.quota,
-        })
-
-        advance_both(edit tracker, edit model, to: model.now + 1)
-      }
-    }
-
-    expect json.try_decode<Tracker>(json.encode(tracker)) == tracker
-    expect bytes.try_decode<Tracker>(bytes.encode(tracker)) == tracker
+    take_step(edit tracker, edit model, step)
+    expect_to_read_back(tracker)
   }
 
   expect Tracker.from_history(rules, model.log.reversed(), model.now) == tracker
+}
+
+// How far after the current period something begins, and how far after that a range ends.
+type Lead = Int where -4 <= it <= 5
+type Reach = Int where -1 <= it <= 5
+
+type Revision = book(Lead, Reach) | cancel(Lead, Reach) | change(Lead, Few, Pattern)
+type Turns = List<(Revision, Step)> where it.size <= 32
+
+fn Model.range(self, lead: Lead, reach: Reach) -> TimeOff {
+  TimeOff { first: @now + lead, last: @now + lead + reach }
+}
+
+fn revise_both(edit tracker: Tracker, edit model: Model, revision: Revision) {
+  match revision {
+    :book(lead, reach) => {
+      range = model.range(lead, reach)
+      if reach < 0 or model.is_closed(range.first) {
+        expect tracker.book_time_off(range) fails _
+      } else {
+        tracker.book_time_off(range)
+        for period in range.first..=range.last { model.time_off.add(period) }
+      }
+    }
+    :cancel(lead, reach) => {
+      range = model.range(lead, reach)
+      if reach < 0 or lead <= 0 {
+        expect tracker.cancel_time_off(range) fails _
+      } else {
+        tracker.cancel_time_off(range)
+        model.time_off.retain(period => period < range.first or period > range.last)
+      }
+    }
+    :change(lead, extra_quota, pattern) => {
+      change = GoalChange { from: model.now + lead, quota: 1 + extra_quota, pattern }
+      if lead <= 0 {
+        expect tracker.change_goal(change) fails _
+      } else {
+        tracker.change_goal(change)
+        model.changes[change.from] = change
+      }
+    }
+  }
+
+  expect_agreement(tracker, model)
+}
+
+test "a tracker agrees with the model as its schedule changes" (small: SmallRules, turns: Turns) {
+  rules = small.rules()
+  var tracker = Tracker(rules, now: -5), model = Model { rules, now: -5 }
+  for (revision, step) in turns {
+    revise_both(edit tracker, edit model, revision)
+    expect_to_read_back(tracker)
+    take_step(edit tracker, edit model, step)
+    expect_to_read_back(tracker)
+  }
+
+  time_off = model.time_off.map(period => TimeOff { first: period, last: period })
+  changes = model.changes.values()
+  expect Tracker.from_scheduled_history(rules, model.log, time_off, changes, model.now) == tracker
+}
+
+test "every calendar of six periods agrees with the model, with any time off booked late" {
+  rules = Rules { skip_every: 1, max_skips: each(1, 2), allowance: each(0, 2) }
+  for calendar in 0..(1 << 12) {
+    var tracker = Tracker(rules, now: 0), model = Model { rules, now: 0 }
+    for period in 0..6 {
+      take_step(edit tracker, edit model, :record(0, (calendar >> period) & 1))
+      if ((calendar >> (6 + period)) & 1) == 1 {
+        revise_both(edit tracker, edit model, :book(-rules.allowance, 0))
+      }
+
+      take_step(edit tracker, edit model, :advance(1))
+    }
+  }
 }
 
 test "every calendar of nine periods agrees with the model, reported as late as allowed" {
