@@ -3,16 +3,20 @@
 
 import bytes { Bytes }
 import json { Json }
+import ./definition { any_covers, covers }
 
 // The periods from `first` to `last`, both included.
 pub data TimeOff is Json, Bytes { first: Int, last: Int }
 
 internal type Bookings { pub readonly ranges: List<TimeOff> }
-  // The ranges are in order and don't touch, so there's just one way to hold any set of periods.
-  claim every range in @ranges { range.first <= range.last }
-  claim every i in 0..@ranges.size {
-    every j in 0..i { @ranges[j].last + 1 < @ranges[i].first }
+  claim are_in_order(@ranges)
+
+// The ranges don't even touch, so there's just one way to hold any set of periods.
+spec fn are_in_order(ranges: [TimeOff]) -> Bool {
+  every i in 0..ranges.size {
+    ranges[i].first <= ranges[i].last and every j in 0..i { ranges[j].last + 1 < ranges[i].first }
   }
+}
 
 internal fn Bookings.new() -> Bookings { Bookings { ranges: [] } }
 
@@ -20,15 +24,29 @@ internal fn Bookings.new() -> Bookings { Bookings { ranges: [] } }
 // others.
 internal fn Bookings.from_log(log: [TimeOff]) -> Bookings {
   require log.all(range => range.first <= range.last)
+  claim every period: Int { any_covers(result.ranges, period) == any_covers(log, period) }
 
   var bookings = Bookings()
-  for range in log.sorted_by(range => range.first) { bookings.add(range) }
+  sorted = log.sorted_by(range => range.first)
+  for at, range in sorted {
+    invariant every period: Int {
+      any_covers(bookings.ranges, period) == any_covers(sorted[..at], period)
+    }
+
+    bookings.add(range)
+  }
+
   bookings
 }
 
 // Returns none unless the ranges are as they'd be kept.
 internal fn Bookings.from_sorted(take ranges: List<TimeOff>) -> Bookings? {
+  claim (result is not none) == are_in_order(old ranges)
+  claim if result is some(bookings) { bookings.ranges == old ranges }
+
   for at, range in ranges {
+    invariant are_in_order(ranges[..at])
+
     if range.last < range.first or (at > 0 and not is_apart(ranges[at - 1], range)) { return none }
   }
 
@@ -37,16 +55,26 @@ internal fn Bookings.from_sorted(take ranges: List<TimeOff>) -> Bookings? {
 
 // The booking that this period is in, or else the next one.
 internal fn Bookings.at_or_after(self, period: Int) -> TimeOff? {
+  claim if result is some(range) { @ranges.has(range) and period <= range.last }
+  claim every other in @ranges {
+    other.last < period or (result is some(range) and range.first <= other.first)
+  }
+
   @ranges.get(@ranges.partition_point(range => range.last < period))
 }
 
 internal fn Bookings.has(self, period: Int) -> Bool {
+  claim result == any_covers(@ranges, period)
+
   @at_or_after(period) is some(range) and range.first <= period
 }
 
 // Joins a range to those that it overlaps or touches.
 internal fn Bookings.add(edit self, added: TimeOff) {
   require added.first <= added.last
+  claim every period: Int {
+    any_covers(@ranges, period) == (any_covers(old @ranges, period) or covers(added, period))
+  }
 
   start = @ranges.partition_point(range => is_apart(range, added))
   end = @ranges.partition_point(range => not is_apart(added, range))
@@ -66,10 +94,20 @@ internal fn Bookings.add(edit self, added: TimeOff) {
 // Takes out the bookings that a range overlaps, and puts back what they had on either side of it.
 internal fn Bookings.remove(edit self, removed: TimeOff) {
   require removed.first <= removed.last
+  claim every period: Int {
+    any_covers(@ranges, period) == (any_covers(old @ranges, period) and not covers(removed, period))
+  }
 
   start = @ranges.partition_point(range => range.last < removed.first)
   end = @ranges.partition_point(range => range.first <= removed.last)
   if start == end { return }
+
+  spec before = @ranges[..start]
+  spec cut = @ranges[start..end]
+  spec after = @ranges[end..]
+  prove every range in before { range.last < removed.first }
+  prove every range in after { range.first > removed.last }
+  prove every range in cut { range.last >= removed.first and range.first <= removed.last }
 
   first = @ranges[start].first
   last = @ranges[end - 1].last
@@ -80,6 +118,19 @@ internal fn Bookings.remove(edit self, removed: TimeOff) {
 
   if first < removed.first {
     @ranges.insert(start, TimeOff { first, last: removed.first - 1 })
+  }
+
+  prove @ranges[..start] == before and @ranges[@ranges.size - after.size..] == after
+  prove every range in before { @ranges.has(range) }
+  prove every range in after { @ranges.has(range) }
+  prove if first < removed.first { @ranges[start] == TimeOff { first, last: removed.first - 1 } }
+  prove if last > removed.last {
+    @ranges[@ranges.size - after.size - 1] == TimeOff { first: removed.last + 1, last }
+  }
+
+  prove every period in first..=last { covers(removed, period) or any_covers(@ranges, period) }
+  prove every range in old @ranges {
+    @ranges.has(range) or (first <= range.first and range.last <= last)
   }
 }
 

@@ -2,7 +2,7 @@
 // the package's code. The code is proved to agree with them.
 
 import ./rules { PeriodKind, Rules }
-import ./streaks { Activity }
+import ./streaks { Activity, GoalChange, TimeOff }
 
 internal spec fn pattern_rests(pattern: [PeriodKind], period: Int) -> Bool {
   pattern.size > 0 and pattern[period.floor_mod(pattern.size)] == :rest
@@ -16,17 +16,107 @@ internal spec fn pattern_work(pattern: [PeriodKind], from: Int, to: Int) -> Int 
   pattern_work(pattern, from, to - 1) + if pattern_rests(pattern, to - 1) { 0 } else { 1 }
 }
 
-internal spec fn rests_in(rules: Rules, period: Int) -> Bool {
-  pattern_rests(rules.pattern, period)
+// The time off in a log, and each booking and cancellation since.
+internal spec type Leave = listed(List<TimeOff>) | booked(Leave, TimeOff) | canceled(Leave, TimeOff)
+
+// All that has been said about a schedule, in the order that it was said, with nothing forgotten.
+internal spec data Plan { rules: Rules, leave: Leave, changes: List<GoalChange> }
+
+internal spec fn plan_of(rules: Rules, time_off: [TimeOff], changes: [GoalChange]) -> Plan {
+  Plan { rules, leave: :listed(time_off), changes }
+}
+
+internal spec fn Plan.booking(self, range: TimeOff) -> Plan {
+  Plan { ..self, leave: :booked(@leave, range) }
+}
+
+internal spec fn Plan.canceling(self, range: TimeOff) -> Plan {
+  Plan { ..self, leave: :canceled(@leave, range) }
+}
+
+internal spec fn Plan.changing(self, change: GoalChange) -> Plan {
+  Plan { ..self, changes: @changes + [change] }
+}
+
+internal spec fn covers(range: TimeOff, period: Int) -> Bool { range.first <= period <= range.last }
+
+internal spec fn any_covers(ranges: [TimeOff], period: Int) -> Bool {
+  any range in ranges { covers(range, period) }
+}
+
+internal spec fn is_off(leave: Leave, period: Int) -> Bool {
+  match leave {
+    :listed(ranges) => any_covers(ranges, period)
+    :booked(before, range) => is_off(before, period) or covers(range, period)
+    :canceled(before, range) => is_off(before, period) and not covers(range, period)
+  }
+}
+
+// The change that holds in a period is the last to have started. Of two that started together, it's
+// the later in the list.
+internal spec fn change_in(changes: [GoalChange], period: Int) -> GoalChange? {
+  claim if result is some(change) { change.from <= period and changes.has(change) }
+  claim every other in changes {
+    if other.from <= period { result is some(change) and other.from <= change.from }
+  }
+
+  last = changes.last() else return none
+  earlier = change_in(changes[..changes.size - 1], period)
+  is_overtaken = earlier is some(other) and other.from > last.from
+  if last.from > period or is_overtaken { earlier } else { last }
+}
+
+internal spec fn quota_in(plan: Plan, period: Int) -> Int {
+  opaque
+
+  claim result >= 1
+
+  if change_in(plan.changes, period) is some(change) { change.quota } else { plan.rules.quota }
+}
+
+internal spec fn pattern_in(plan: Plan, period: Int) -> [PeriodKind] {
+  if change_in(plan.changes, period) is some(change) { change.pattern } else { plan.rules.pattern }
+}
+
+internal spec fn rests_in(plan: Plan, period: Int) -> Bool {
+  opaque
+
+  is_off(plan.leave, period) or pattern_rests(pattern_in(plan, period), period)
+}
+
+// Two plans give a period the same quota, and it's rest in both or in neither.
+internal spec fn ask_alike(a: Plan, b: Plan, period: Int) -> Bool {
+  quota_in(a, period) == quota_in(b, period) and rests_in(a, period) == rests_in(b, period)
+}
+
+internal spec fn have_same_settings(a: Rules, b: Rules) -> Bool {
+  a.skip_every == b.skip_every and a.max_skips == b.max_skips and a.allowance == b.allowance
+}
+
+// Two plans differ only before this period.
+internal spec fn agree_from(a: Plan, b: Plan, from: Int) -> Bool {
+  opaque
+
+  claim if result { a.rules == b.rules }
+  claim every period: Int {
+    if result and period >= from { ask_alike(a, b, period) }
+  }
+
+  a.rules == b.rules and every period: Int {
+    if period >= from {
+      is_off(a.leave, period) == is_off(b.leave, period)
+        and change_in(a.changes, period) == change_in(b.changes, period)
+    }
+  }
 }
 
 // How many of the periods in from..to aren't rest periods.
-internal spec fn work_count(rules: Rules, from: Int, to: Int) -> Int {
-  claim result >= 0
+internal spec fn work_count(plan: Plan, from: Int, to: Int) -> Int {
+  claim 0 <= result <= max(to - from, 0)
   decreases max(to - from, 0)
 
   if to <= from { return 0 }
-  work_count(rules, from, to - 1) + if rests_in(rules, to - 1) { 0 } else { 1 }
+  work_count(plan, from, to - 1) + if rests_in(plan, to - 1) { 0 } else { 1 }
 }
 
 // How many of the periods in from..to are among those that met the quota.
@@ -75,27 +165,27 @@ internal spec fn on_missed(rules: Rules, before: Standing, count: Int) -> Standi
 
 // The standing after the periods in from..to, of which those in `met` met the quota.
 internal spec fn replay(
-  rules: Rules,
+  plan: Plan,
   start: Standing,
   met: [Int],
   first_open: Int,
   from: Int,
   to: Int,
 ) -> Standing {
-  claim if is_sound(rules, start) { is_sound(rules, result) }
+  claim if is_sound(plan.rules, start) { is_sound(plan.rules, result) }
   claim result.longest >= start.longest
   claim if met.is_empty() and start == blank() { result == blank() }
   decreases max(to - from, 0)
 
   if to <= from { return start }
   period = to - 1
-  before = replay(rules, start, met, first_open, from, period)
+  before = replay(plan, start, met, first_open, from, period)
   if met.has(period) {
-    on_met(rules, before, rests_in(rules, period))
-  } else if period >= first_open or rests_in(rules, period) {
+    on_met(plan.rules, before, rests_in(plan, period))
+  } else if period >= first_open or rests_in(plan, period) {
     before
   } else {
-    on_missed(rules, before, 1)
+    on_missed(plan.rules, before, 1)
   }
 }
 
@@ -128,65 +218,65 @@ internal spec fn total_of(history: [Activity], period: Int) -> Int {
   history.sum(activity => if activity.period == period { activity.amount } else { 0 })
 }
 
-// The periods whose activity adds up to the quota.
-internal spec fn met_by(rules: Rules, history: [Activity]) -> [Int] {
+// The periods whose activity adds up to their quotas.
+internal spec fn met_by(plan: Plan, history: [Activity]) -> [Int] {
   claim every period: Int {
-    result.has(period) == (total_of(history, period) >= rules.quota)
+    result.has(period) == (total_of(history, period) >= quota_in(plan, period))
   }
 
   history
     .map(activity => activity.period)
-    .filter(period => total_of(history, period) >= rules.quota)
+    .filter(period => total_of(history, period) >= quota_in(plan, period))
 }
 
 // The standing after every period before `to`, as it's seen from the period `now`.
-internal spec fn standing_before(rules: Rules, history: [Activity], now: Int, to: Int) -> Standing {
-  replay(rules, blank(), met_by(rules, history), now - rules.allowance, Int.min_value(), to)
+internal spec fn standing_before(plan: Plan, history: [Activity], now: Int, to: Int) -> Standing {
+  replay(plan, blank(), met_by(plan, history), now - plan.rules.allowance, Int.min_value(), to)
 }
 
 // The first work period in from..to that isn't met, or `to` if there's none.
-internal spec fn first_short_in(rules: Rules, met: [Int], from: Int, to: Int) -> Int {
+internal spec fn first_short_in(plan: Plan, met: [Int], from: Int, to: Int) -> Int {
   claim min(from, to) <= result <= to
-  claim result == to or not (met.has(result) or rests_in(rules, result))
-  claim every period in from..result { met.has(period) or rests_in(rules, period) }
+  claim result == to or not (met.has(result) or rests_in(plan, result))
+  claim every period in from..result { met.has(period) or rests_in(plan, period) }
   decreases max(to - from, 0)
 
   if to <= from { return to }
-  if met.has(from) or rests_in(rules, from) {
-    first_short_in(rules, met, from + 1, to)
-  } else {
-    from
-  }
+  if met.has(from) or rests_in(plan, from) { first_short_in(plan, met, from + 1, to) } else { from }
 }
 
 // Skips are counted only up to here, the first open work period that's short. What comes after it
 // depends on whether it's met in time.
-internal spec fn settled_until(rules: Rules, history: [Activity], now: Int) -> Int {
-  first_open = max(now - rules.allowance, Int.min_value())
-  first_short_in(rules, met_by(rules, history), first_open, now + 1)
+internal spec fn settled_until(plan: Plan, history: [Activity], now: Int) -> Int {
+  first_open = max(now - plan.rules.allowance, Int.min_value())
+  first_short_in(plan, met_by(plan, history), first_open, now + 1)
 }
 
 // What the status says in the period `now`.
-internal spec fn reported(rules: Rules, history: [Activity], now: Int) -> Standing {
-  settled = standing_before(rules, history, now, settled_until(rules, history, now))
+internal spec fn reported(plan: Plan, history: [Activity], now: Int) -> Standing {
+  settled = standing_before(plan, history, now, settled_until(plan, history, now))
   Standing {
-    ..standing_before(rules, history, now, now + 1),
-    skips: held(rules, settled.skips),
+    ..standing_before(plan, history, now, now + 1),
+    skips: held(plan.rules, settled.skips),
     gap: settled.gap,
   }
 }
 
 // What a period lacks of the quota, unless it's a rest period.
-internal spec fn needed_by(rules: Rules, history: [Activity], period: Int) -> Int {
-  if rests_in(rules, period) { 0 } else { max(rules.quota - total_of(history, period), 0) }
+internal spec fn needed_by(plan: Plan, history: [Activity], period: Int) -> Int {
+  if rests_in(plan, period) {
+    0
+  } else {
+    max(quota_in(plan, period) - total_of(history, period), 0)
+  }
 }
 
 // Whether a period still takes activity and needs some. One in the past counts only if a streak
 // leads up to it.
-internal spec fn is_due(rules: Rules, history: [Activity], now: Int, period: Int) -> Bool {
-  max(now - rules.allowance, Int.min_value()) <= period <= Int.max_value()
-    and needed_by(rules, history, period) > 0
-    and (period >= now or standing_before(rules, history, now, period).streak > 0)
+internal spec fn is_due(plan: Plan, history: [Activity], now: Int, period: Int) -> Bool {
+  max(now - plan.rules.allowance, Int.min_value()) <= period <= Int.max_value()
+    and needed_by(plan, history, period) > 0
+    and (period >= now or standing_before(plan, history, now, period).streak > 0)
 }
 
 internal spec fn survives_a_miss(rules: Rules, standing: Standing) -> Bool {

@@ -1,38 +1,44 @@
 // Proofs that a tracker, which forgets closed periods, stands for the whole history of its
-// activity.
+// activity and its schedule.
 
 part of streaks
 
-// The tracker's state is the one that this history gives, however it was reported.
-internal spec fn Tracker.follows(self, history: [Activity]) -> Bool {
-  @closed.standing() == standing_before(@rules, history, @now, @first_open())
-    and sums_up(@open, @rules, history, from: @first_open())
+// The tracker's state is the one that this plan and history give, however they were reported.
+internal spec fn Tracker.follows(self, plan: Plan, history: [Activity]) -> Bool {
+  agree_from(@plan(), plan, @first_open())
+    and @closed.standing() == standing_before(plan, history, @now, @first_open())
+    and sums_up(@open, plan, history, from: @first_open())
 }
 
-spec fn sums_up(progress: Progress, rules: Rules, history: [Activity], from: Int) -> Bool {
+// What the tracker still has of its plan.
+internal spec fn Tracker.plan(self) -> Plan { @schedule.plan(@rules) }
+
+spec fn sums_up(progress: Progress, plan: Plan, history: [Activity], from: Int) -> Bool {
   every period: Int {
     if period >= from {
-      (progress.get(period) else 0) == min(total_of(history, period), rules.quota)
+      (progress.get(period) else 0) == min(total_of(history, period), quota_in(plan, period))
     }
   }
 }
 
-spec fn met_in(progress: Progress, quota: Int) -> [Int] {
+spec fn met_in(progress: Progress, plan: Plan) -> [Int] {
   claim every period: Int {
-    result.has(period) == (progress.get(period) is some(total) and total >= quota)
+    result.has(period) == (progress.get(period) is some(total) and total >= quota_in(plan, period))
   }
 
   claim every period in result { result.count(other => other == period) == 1 }
 
-  progress.entry_list().filter(entry => entry.value >= quota).map(entry => entry.key)
+  progress.entry_list()
+    .filter(entry => entry.value >= quota_in(plan, entry.key))
+    .map(entry => entry.key)
 }
 
 // The open periods that are met.
-internal spec fn Tracker.met(self) -> [Int] { met_in(@open, @rules.quota) }
+internal spec fn Tracker.met(self) -> [Int] { met_in(@open, @plan()) }
 
 // The standing after the closed periods, and the open ones before `to`.
 internal spec fn Tracker.standing_at(self, to: Int) -> Standing {
-  replay(@rules, @closed.standing(), @met(), @first_open(), @first_open(), to)
+  replay(@plan(), @closed.standing(), @met(), @first_open(), @first_open(), to)
 }
 
 // An open period is in the past and not at stake if there's no streak before it to protect.
@@ -44,9 +50,16 @@ internal spec fn Status.standing(self) -> Standing {
   Standing { streak: @current, longest: @longest, skips: @skips, gap: @gap }
 }
 
+// The code counts met periods straight from the totals.
+proof fn met_before(progress: Progress, plan: Plan, to: Int) {
+  claim met_in(progress, plan).count(period => period < to) == progress.entry_list()
+    .count(entry => entry.key < to and entry.value >= quota_in(plan, entry.key))
+}
+
 // Replaying the totals from `middle` on finishes a replay of the history that stopped there.
 proof fn totals_carry_on(
-  rules: Rules,
+  plan: Plan,
+  kept: Plan,
   history: [Activity],
   progress: Progress,
   then: Int,
@@ -54,111 +67,147 @@ proof fn totals_carry_on(
   middle: Int,
   to: Int,
 ) {
-  require sums_up(progress, rules, history, from: middle)
-  require then <= now and middle <= to
-  require Int.min_value() <= middle <= max(then - rules.allowance, Int.min_value())
+  require sums_up(progress, plan, history, from: middle), agree_from(kept, plan, middle)
+  require then <= now and middle <= to <= Int.max_value() + 1
+  require Int.min_value() <= middle <= max(then - plan.rules.allowance, Int.min_value())
 
-  spec start = standing_before(rules, history, then, middle)
-  spec first_open = max(now - rules.allowance, Int.min_value())
-  claim standing_before(rules, history, now, to)
-    == replay(rules, start, met_in(progress, rules.quota), first_open, middle, to)
+  spec start = standing_before(plan, history, then, middle)
+  spec first_open = max(now - plan.rules.allowance, Int.min_value())
+  claim standing_before(plan, history, now, to)
+    == replay(kept, start, met_in(progress, kept), first_open, middle, to)
 
-  met = met_by(rules, history)
+  met = met_by(plan, history)
 
   // Cut the replay at `middle`.
-  replay_in_two(rules, blank(), met, now - rules.allowance, Int.min_value(), middle, to)
+  replay_in_two(plan, blank(), met, now - plan.rules.allowance, Int.min_value(), middle, to)
 
   // The periods before the cut were already closed `then`, so they look the same `now`.
   replays_agree(
-    rules,
+    plan,
     blank(),
     met,
-    then - rules.allowance,
+    then - plan.rules.allowance,
     met,
-    now - rules.allowance,
+    now - plan.rules.allowance,
     Int.min_value(),
     middle,
   )
 
   // After the cut, the totals say which periods were met just as the history does.
   replays_agree(
-    rules,
+    plan,
     start,
     met,
-    now - rules.allowance,
-    met_in(progress, rules.quota),
+    now - plan.rules.allowance,
+    met_in(progress, kept),
     first_open,
     middle,
     to,
   )
+  plans_replay_alike(kept, plan, start, met_in(progress, kept), first_open, middle, to)
 }
 
-// Activity in an open period changes nothing about the closed ones.
-proof fn closed_periods_stay(tracker: Tracker, history: [Activity], activity: Activity) {
-  spec first_open = tracker.first_open()
+// The standing at a period depends only on the total and the quota of each one before it, and on
+// whether that's rest.
+internal proof fn same_past(
+  a: Plan,
+  a_history: [Activity],
+  b: Plan,
+  b_history: [Activity],
+  now: Int,
+  to: Int,
+) {
+  require have_same_settings(a.rules, b.rules), to <= Int.max_value() + 1
+  require every period in Int.min_value()..to {
+    ask_alike(a, b, period) and total_of(a_history, period) == total_of(b_history, period)
+  }
 
-  require activity.period >= first_open
+  claim standing_before(a, a_history, now, to) == standing_before(b, b_history, now, to)
 
-  claim standing_before(tracker.rules, history + [activity], tracker.now, first_open)
-    == standing_before(tracker.rules, history, tracker.now, first_open)
+  edge = now - a.rules.allowance
+  met = met_by(b, b_history)
+  replays_agree(a, blank(), met_by(a, a_history), edge, met, edge, Int.min_value(), to)
+  plans_replay_alike(a, b, blank(), met, edge, Int.min_value(), to)
+}
 
-  rules = tracker.rules
-  edge = tracker.now - rules.allowance
-  replays_agree(
-    rules,
-    blank(),
-    met_by(rules, history + [activity]),
-    edge,
-    met_by(rules, history),
-    edge,
-    Int.min_value(),
-    first_open,
-  )
+// A tracker keeps up with a change of plan that leaves the closed periods alone.
+proof fn follows_new_plan(
+  before: Tracker,
+  after: Tracker,
+  plan: Plan,
+  next: Plan,
+  history: [Activity],
+) {
+  require before.follows(plan, history), after.has_only_rescheduled(before)
+  require agree_from(after.plan(), next, before.first_open())
+  require every period in Int.min_value()..before.first_open() { ask_alike(plan, next, period) }
+  require every period in Int.min_value()..=before.now {
+    quota_in(plan, period) == quota_in(next, period)
+  }
+
+  claim after.follows(next, history)
+
+  same_past(plan, history, next, history, before.now, before.first_open())
 }
 
 // What a tracker reports is what the definition gives for its history.
-internal proof fn status_is_right(tracker: Tracker, history: [Activity]) {
-  require tracker.follows(history)
+internal proof fn status_is_right(tracker: Tracker, plan: Plan, history: [Activity]) {
+  require tracker.follows(plan, history)
 
-  spec rules = tracker.rules
   spec now = tracker.now
   claim if tracker.status() returns status {
-    status.standing() == reported(rules, history, now)
+    status.standing() == reported(plan, history, now)
       and status.confirmed_longest
-        == standing_before(rules, history, now, now - rules.allowance).longest
+        == standing_before(plan, history, now, now - plan.rules.allowance).longest
   }
 
   claim every period: Int {
-    if period < now - rules.allowance {
+    if period < now - plan.rules.allowance {
       tracker.needed_in(period) is none
     } else {
-      tracker.needed_in(period) is some(amount) and amount == needed_by(rules, history, period)
+      tracker.needed_in(period) is some(amount) and amount == needed_by(plan, history, period)
     }
   }
 
   first_open = tracker.first_open()
-  settled_to = first_short_in(rules, tracker.met(), first_open, now + 1)
-  prove settled_to == first_short_in(rules, met_by(rules, history), first_open, now + 1)
-  totals_carry_on(rules, history, tracker.open, now, now, first_open, now + 1)
-  totals_carry_on(rules, history, tracker.open, now, now, first_open, settled_to)
+  settled_to = first_short_in(tracker.plan(), tracker.met(), first_open, now + 1)
+  prove settled_to == first_short_in(plan, met_by(plan, history), first_open, now + 1)
+  totals_carry_on(plan, tracker.plan(), history, tracker.open, now, now, first_open, now + 1)
+  totals_carry_on(plan, tracker.plan(), history, tracker.open, now, now, first_open, settled_to)
+}
+
+// What a tracker says of a period is what the whole plan says.
+internal proof fn scheduled_is_right(tracker: Tracker, plan: Plan, history: [Activity]) {
+  require tracker.follows(plan, history)
+  claim every period: Int {
+    (tracker.scheduled(period) is none) == (period < tracker.now - plan.rules.allowance)
+  }
+
+  claim every period: Int {
+    if tracker.scheduled(period) is some(Scheduled { quota, kind }) {
+      quota == quota_in(plan, period)
+        and (kind == :time_off) == is_off(plan.leave, period)
+        and (kind == :work) == not rests_in(plan, period)
+    }
+  }
 }
 
 // The period that a tracker says is due is the first one that the definition gives, and it can be
 // skipped just if the streak that leads up to it would survive a miss.
-internal proof fn next_due_is_right(tracker: Tracker, history: [Activity]) {
-  require tracker.follows(history)
+internal proof fn next_due_is_right(tracker: Tracker, plan: Plan, history: [Activity]) {
+  require tracker.follows(plan, history)
 
-  spec rules = tracker.rules
   spec now = tracker.now
   claim if tracker.status() returns status and status.next_due is some(due) {
-    is_due(rules, history, now, due.period)
-      and due.amount == needed_by(rules, history, due.period)
-      and due.can_skip == survives_a_miss(rules, standing_before(rules, history, now, due.period))
+    is_due(plan, history, now, due.period)
+      and due.amount == needed_by(plan, history, due.period)
+      and due.can_skip
+        == survives_a_miss(plan.rules, standing_before(plan, history, now, due.period))
   }
 
   claim if tracker.status() returns status {
     every period: Int {
-      if is_due(rules, history, now, period) {
+      if is_due(plan, history, now, period) {
         status.next_due is some(due) and due.period <= period
       }
     }
@@ -166,31 +215,30 @@ internal proof fn next_due_is_right(tracker: Tracker, history: [Activity]) {
 
   prove every period: Int {
     if period >= tracker.first_open() {
-      standing_before(rules, history, now, period) == tracker.standing_at(min(period, now + 1))
+      standing_before(plan, history, now, period) == tracker.standing_at(min(period, now + 1))
         and tracker.is_at_stake(period)
-          == (period >= now or standing_before(rules, history, now, period).streak > 0)
+          == (period >= now or standing_before(plan, history, now, period).streak > 0)
     }
   } by {
-    if period >= tracker.first_open() { standing_is_right(tracker, history, period) }
+    if period >= tracker.first_open() { standing_is_right(tracker, plan, history, period) }
   }
 }
 
 // A tracker's open periods give the same standing at any point as its history does.
-proof fn standing_is_right(tracker: Tracker, history: [Activity], period: Int) {
-  require tracker.follows(history), period >= tracker.first_open()
+proof fn standing_is_right(tracker: Tracker, plan: Plan, history: [Activity], period: Int) {
+  require tracker.follows(plan, history), period >= tracker.first_open()
 
-  spec rules = tracker.rules
   spec now = tracker.now
-  spec standing = standing_before(rules, history, now, period)
+  spec standing = standing_before(plan, history, now, period)
   claim standing == tracker.standing_at(min(period, now + 1))
   claim (standing.streak > 0)
     == (tracker.closed.streak > 0 or tracker.met().any(earlier => earlier < period))
 
   first_open = tracker.first_open()
   start = tracker.closed.standing()
-  totals_carry_on(rules, history, tracker.open, now, now, first_open, period)
-  open_stretch(rules, start, tracker.met(), first_open, period)
+  totals_carry_on(plan, tracker.plan(), history, tracker.open, now, now, first_open, period)
+  open_stretch(tracker.plan(), start, tracker.met(), first_open, period)
   if period > now {
-    idle_stretch(rules, start, tracker.met(), first_open, first_open, now + 1, period)
+    idle_stretch(tracker.plan(), start, tracker.met(), first_open, first_open, now + 1, period)
   }
 }

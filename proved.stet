@@ -2,52 +2,115 @@
 // package's users can't import it.
 
 import ./definition {
-  blank, count_met, is_due, met_by, needed_by, rests_in, settled_until, standing_before, total_of,
-  work_count,
+  Plan, ask_alike, blank, count_met, have_same_settings, is_due, is_off, met_by, needed_by, plan_of,
+  quota_in, rests_in, settled_until, standing_before, total_of, work_count,
 }
 import ./lemmas {
-  closing_is_harmless, idle_stretch, misses_stay_in_the_gap, one_more_met, open_periods_add_alike,
-  open_periods_add_those_met, open_periods_cost_only_the_gap, replays_agree,
+  closing_is_harmless, idle_stretch, misses_stay_in_the_gap, more_rest_only_holds_the_gap,
+  one_more_met, open_periods_add_alike, open_periods_add_those_met, open_periods_cost_only_the_gap,
+  replays_agree,
 }
-import ./streaks { Activity, Refusal, Rules, Status, Tracker, next_due_is_right, status_is_right }
+import ./streaks {
+  Activity, GoalChange, Refusal, Rules, ScheduleRefusal, Status, TimeOff, Tracker,
+  next_due_is_right, same_past, status_is_right,
+}
 
-pub type Call = record(Activity) | advance(Int)
+pub type Revision = book(TimeOff) | cancel(TimeOff) | change(GoalChange)
+pub type Call = record(Activity) | advance(Int) | revise(Revision)
 
-// A tracker, and the activity that it took. The functions that return one show that it may be any
-// tracker that's new or built from a log, after any calls.
-pub type Run { tracker: Tracker, taken: List<Activity> }
-  claim @tracker.follows(@taken)
+// A tracker, and the plan and the activity that it took. The functions that return one show that it
+// may be any tracker that's new or built from a log, after any calls.
+pub type Run { tracker: Tracker, plan: ProofOnly<Plan>, taken: List<Activity> }
+  claim @tracker.follows(@plan, @taken)
 
-pub fn Run.new(rules: Rules, now: Int) -> Run { Run { tracker: Tracker(rules, now), taken: [] } }
+pub fn Run.new(rules: Rules, now: Int) -> Run {
+  Run { tracker: Tracker(rules, now), plan: proof_only(plan_of(rules, [], [])), taken: [] }
+}
 
 pub fn Run.from_history(rules: Rules, history: [Activity], now: Int) -> Run fails Refusal {
-  Run { tracker: Tracker.from_history(rules, history, now), taken: history }
+  tracker = Tracker.from_history(rules, history, now)
+  Run { tracker, plan: proof_only(plan_of(rules, [], [])), taken: history }
+}
+
+pub fn Run.from_scheduled_history(
+  rules: Rules,
+  history: [Activity],
+  time_off: [TimeOff],
+  changes: [GoalChange],
+  now: Int,
+) -> Run fails Refusal | ScheduleRefusal {
+  tracker = Tracker.from_scheduled_history(rules, history, time_off, changes, now)
+  Run { tracker, plan: proof_only(plan_of(rules, time_off, changes)), taken: history }
+}
+
+pub fn Run.revised(self, revision: Revision) -> Run fails ScheduleRefusal {
+  claim if succeeds {
+    result.taken == @taken and result.tracker.has_only_rescheduled(@tracker)
+  }
+
+  // All that can happen to a period that has begun is that an open one is booked off.
+  claim if succeeds {
+    every period in Int.min_value()..=@tracker.now {
+      quota_in(result.plan, period) == quota_in(@plan, period)
+        and rests_in(result.plan, period)
+          == (rests_in(@plan, period)
+            or (revision is :book(range)
+              and @tracker.first_open() <= range.first <= period <= range.last))
+    }
+  }
+
+  var tracker = copy @tracker
+  match revision {
+    :book(range) => {
+      tracker.book_time_off(range)
+      Run { tracker, plan: proof_only(@plan.booking(range)), taken: copy @taken }
+    }
+    :cancel(range) => {
+      tracker.cancel_time_off(range)
+      Run { tracker, plan: proof_only(@plan.canceling(range)), taken: copy @taken }
+    }
+    :change(change) => {
+      tracker.change_goal(change)
+      Run { tracker, plan: proof_only(@plan.changing(change)), taken: copy @taken }
+    }
+  }
+}
+
+fn Run.after_call(self, call: Call) -> Run {
+  claim if succeeds { result.tracker.rules == @tracker.rules }
+
+  var tracker = copy @tracker
+  match call {
+    :record(activity) => {
+      tracker.record(activity)
+      Run { ..self, tracker, taken: copy @taken + [activity] }
+    }
+    :advance(to) => {
+      tracker.advance(to)
+      Run { ..copy self, tracker }
+    }
+    :revise(revision) => @revised(revision)
+  }
 }
 
 // Makes any calls, and carries on after those that are refused.
 pub fn Run.after(take self, calls: [Call]) -> Run {
   claim result.tracker.rules == old @tracker.rules
 
-  var tracker = @tracker, taken = @taken
+  var run = self
   for call in calls {
-    // Whatever the call, the tracker stands for exactly the activity that it has taken.
-    invariant tracker.follows(taken) and tracker.rules == old @tracker.rules
+    invariant run.tracker.rules == old @tracker.rules
 
-    match call {
-      :record(activity) => {
-        tracker.record(activity) catch _ { continue }
-        taken.push(activity)
-      }
-      :advance(to) => tracker.advance(to) catch _ { continue }
-    }
+    run = run.after_call(call) catch _ { continue }
   }
 
-  Run { tracker, taken }
+  run
 }
 
-// Two runs with the same rules that took the same amounts for each period, and have reached the
-// same period, report the same status, in every field. It doesn't matter when the amounts came, in
-// what order, or in how many pieces.
+// Two runs with the same skip settings and allowance that have reached the same period report the
+// same status, in every field, if each period has the same total and quota in both, and is rest in
+// both or neither. It doesn't matter when or in what order anything was reported, booked or
+// changed.
 pub fn late_is_as_good_as_timely(timely: Run, late: Run) -> ProofOnly<Bool> {
   claim result
 
@@ -55,34 +118,37 @@ pub fn late_is_as_good_as_timely(timely: Run, late: Run) -> ProofOnly<Bool> {
   now = timely.tracker.now
   a = timely.tracker.status()
   b = late.tracker.status()
-  spec is_same_activity = late.tracker.rules == rules
+  spec is_same_calendar = have_same_settings(rules, late.tracker.rules)
     and late.tracker.now == now
     and every period: Int {
-      total_of(timely.taken, period) == total_of(late.taken, period)
+      ask_alike(timely.plan, late.plan, period)
+        and total_of(timely.taken, period) == total_of(late.taken, period)
     }
 
-  proof status_is_right(timely.tracker, timely.taken)
-  proof status_is_right(late.tracker, late.taken)
-  proof next_due_is_right(timely.tracker, timely.taken)
-  proof next_due_is_right(late.tracker, late.taken)
-  prove if is_same_activity { a == b } by {
-    same_totals(rules, timely.taken, late.taken, now, settled_until(rules, late.taken, now))
-    same_totals(rules, timely.taken, late.taken, now, now + 1)
-    same_totals(rules, timely.taken, late.taken, now, now - rules.allowance)
+  proof status_is_right(timely.tracker, timely.plan, timely.taken)
+  proof status_is_right(late.tracker, late.plan, late.taken)
+  proof next_due_is_right(timely.tracker, timely.plan, timely.taken)
+  proof next_due_is_right(late.tracker, late.plan, late.taken)
+  prove if is_same_calendar { a == b } by {
+    settled = settled_until(late.plan, late.taken, now)
+    prove settled == settled_until(timely.plan, timely.taken, now)
+    same_past(timely.plan, timely.taken, late.plan, late.taken, now, settled)
+    same_past(timely.plan, timely.taken, late.plan, late.taken, now, now + 1)
+    same_past(timely.plan, timely.taken, late.plan, late.taken, now, now - rules.allowance)
 
     // What's due in either run is due in the other, so they pick the same first one.
     if a.next_due is some(due) {
-      same_totals(rules, timely.taken, late.taken, now, due.period)
-      prove is_due(rules, late.taken, now, due.period)
+      same_past(timely.plan, timely.taken, late.plan, late.taken, now, due.period)
+      prove is_due(late.plan, late.taken, now, due.period)
     }
 
     if b.next_due is some(due) {
-      same_totals(rules, timely.taken, late.taken, now, due.period)
-      prove is_due(rules, timely.taken, now, due.period)
+      same_past(timely.plan, timely.taken, late.plan, late.taken, now, due.period)
+      prove is_due(timely.plan, timely.taken, now, due.period)
     }
   }
 
-  proof_only(if is_same_activity { a == b } else { true })
+  proof_only(if is_same_calendar { a == b } else { true })
 }
 
 // Time costs nothing unless a work period closes short. Open periods and rest periods, however
@@ -90,56 +156,57 @@ pub fn late_is_as_good_as_timely(timely: Run, late: Run) -> ProofOnly<Bool> {
 pub fn waiting_is_safe(run: Run, to: Int) -> ProofOnly<Bool> {
   claim result
 
-  Run { tracker, taken } = run
-  spec rules = tracker.rules
+  Run { tracker, taken, .. } = run
+  spec plan: Plan = run.plan
   var later = copy tracker
   later.advance(to) catch _ { return proof_only(to < tracker.now) }
   before = tracker.status()
   after = later.status()
-  spec edge = tracker.now - rules.allowance
-  spec is_nothing_missed = every period in edge..to - rules.allowance {
-    needed_by(rules, taken, period) == 0
+  spec edge = tracker.now - plan.rules.allowance
+  spec is_nothing_missed = every period in tracker.first_open()..to - plan.rules.allowance {
+    needed_by(plan, taken, period) == 0
   }
 
-  proof status_is_right(tracker, taken)
-  proof status_is_right(later, taken)
+  proof status_is_right(tracker, plan, taken)
+  proof status_is_right(later, plan, taken)
   prove if is_nothing_missed { after.standing() == before.standing() } by {
-    met = met_by(rules, taken)
-    replays_agree(rules, blank(), met, edge, met, to - rules.allowance, Int.min_value(), to + 1)
-    idle_stretch(rules, blank(), met, edge, Int.min_value(), tracker.now + 1, to + 1)
+    met = met_by(plan, taken)
+    replays_agree(plan, blank(), met, edge, met, to - plan.rules.allowance, Int.min_value(), to + 1)
+    idle_stretch(plan, blank(), met, edge, Int.min_value(), tracker.now + 1, to + 1)
 
     // The skips are counted as far as before, or further only by periods with no activity.
-    settled = settled_until(rules, taken, tracker.now)
-    settled_later = settled_until(rules, taken, to)
+    settled = settled_until(plan, taken, tracker.now)
+    settled_later = settled_until(plan, taken, to)
     replays_agree(
-      rules,
+      plan,
       blank(),
       met,
       edge,
       met,
-      to - rules.allowance,
+      to - plan.rules.allowance,
       Int.min_value(),
       settled_later,
     )
-    idle_stretch(rules, blank(), met, edge, Int.min_value(), settled, settled_later)
+    idle_stretch(plan, blank(), met, edge, Int.min_value(), settled, settled_later)
   }
 
   proof_only(if is_nothing_missed { after.standing() == before.standing() } else { true })
 }
 
-// `next_due` can be relied on. With no more activity, the streak is whole for as long as the due
-// period is open, and it's still whole when that closes if, and only if, `can_skip` said so.
+// `next_due` can be relied on. With no more activity and no change to the schedule, the streak is
+// whole for as long as the due period is open, and it's still whole when that closes if, and only
+// if, `can_skip` said so.
 pub fn a_day_off_goes_as_promised(run: Run, to: Int) -> ProofOnly<Bool> {
   claim result
 
-  Run { tracker, taken } = run
-  spec rules = tracker.rules
+  Run { tracker, taken, .. } = run
+  spec plan: Plan = run.plan
   before = tracker.status()
   due = before.next_due else return proof_only(true)
   var later = copy tracker
   later.advance(to) catch _ { return proof_only(to < tracker.now) }
   after = later.status()
-  spec first_open = to - rules.allowance
+  spec first_open = to - plan.rules.allowance
   spec is_kept = if first_open <= due.period {
     after.current == before.current
   } else if first_open == due.period + 1 {
@@ -148,26 +215,26 @@ pub fn a_day_off_goes_as_promised(run: Run, to: Int) -> ProofOnly<Bool> {
     true
   }
 
-  proof status_is_right(tracker, taken)
-  proof status_is_right(later, taken)
-  proof next_due_is_right(tracker, taken)
+  proof status_is_right(tracker, plan, taken)
+  proof status_is_right(later, plan, taken)
+  proof next_due_is_right(tracker, plan, taken)
   prove if first_open <= due.period + 1 { is_kept } by {
-    met = met_by(rules, taken)
-    edge = tracker.now - rules.allowance
+    met = met_by(plan, taken)
+    edge = tracker.now - plan.rules.allowance
     dawn = Int.min_value()
-    idle_stretch(rules, blank(), met, edge, dawn, tracker.now + 1, to + 1)
+    idle_stretch(plan, blank(), met, edge, dawn, tracker.now + 1, to + 1)
 
     // Nothing before the due period is due, so those periods close with no effect.
-    prove every period in dawn..due.period { not is_due(rules, taken, tracker.now, period) }
+    prove every period in dawn..due.period { not is_due(plan, taken, tracker.now, period) }
     if first_open <= due.period {
-      closing_is_harmless(rules, met, edge, first_open, dawn, to + 1)
+      closing_is_harmless(plan, met, edge, first_open, dawn, to + 1)
     } else {
-      closing_is_harmless(rules, met, edge, first_open, dawn, due.period)
-      open_periods_add_alike(rules, met, edge, first_open, dawn, first_open, to + 1)
+      closing_is_harmless(plan, met, edge, first_open, dawn, due.period)
+      open_periods_add_alike(plan, met, edge, first_open, dawn, first_open, to + 1)
       if due.period >= tracker.now {
-        idle_stretch(rules, blank(), met, edge, dawn, due.period, to + 1)
+        idle_stretch(plan, blank(), met, edge, dawn, due.period, to + 1)
       } else {
-        open_periods_cost_only_the_gap(rules, met, edge, dawn, due.period, to + 1)
+        open_periods_cost_only_the_gap(plan, met, edge, dawn, due.period, to + 1)
       }
     }
   }
@@ -180,8 +247,8 @@ pub fn a_day_off_goes_as_promised(run: Run, to: Int) -> ProofOnly<Bool> {
 pub fn reporting_is_safe(run: Run, activity: Activity) -> ProofOnly<Bool> {
   claim result
 
-  Run { tracker, taken } = run
-  spec rules = tracker.rules
+  Run { tracker, taken, .. } = run
+  spec plan: Plan = run.plan
   var later = copy tracker
   later.record(activity) catch _ { return proof_only(later == tracker) }
   before = tracker.status()
@@ -191,24 +258,24 @@ pub fn reporting_is_safe(run: Run, activity: Activity) -> ProofOnly<Bool> {
   spec is_safe = after.current >= before.current
     and after.longest >= before.longest
     and after.confirmed_longest == before.confirmed_longest
-    and (after.gap == before.gap or (after.gap == 0 and not rests_in(rules, activity.period)))
+    and (after.gap == before.gap or (after.gap == 0 and not rests_in(plan, activity.period)))
     and if after.skips < before.skips {
-      not rests_in(rules, activity.period)
+      not rests_in(plan, activity.period)
         and paid_for_whole_gap(before, after, misses: before.gap)
-        and has_gap_ended(rules, history, now)
+        and has_gap_ended(plan, history, now)
     } else {
       true
     }
 
-  proof status_is_right(tracker, taken)
-  proof status_is_right(later, history)
+  proof status_is_right(tracker, plan, taken)
+  proof status_is_right(later, plan, history)
   prove is_safe by {
-    met = met_by(rules, taken)
-    more = met_by(rules, history)
-    edge = now - rules.allowance
+    met = met_by(plan, taken)
+    more = met_by(plan, history)
+    edge = now - plan.rules.allowance
     dawn = Int.min_value()
-    settled = settled_until(rules, taken, now)
-    settled_later = settled_until(rules, history, now)
+    settled = settled_until(plan, taken, now)
+    settled_later = settled_until(plan, history, now)
     prove every period: Int {
       total_of(history, period)
         == total_of(taken, period) + if period == activity.period { activity.amount } else { 0 }
@@ -216,15 +283,15 @@ pub fn reporting_is_safe(run: Run, activity: Activity) -> ProofOnly<Bool> {
 
     if met.has(activity.period) or not more.has(activity.period) {
       prove settled_later == settled
-      replays_agree(rules, blank(), met, edge, more, edge, dawn, now + 1)
-      replays_agree(rules, blank(), met, edge, more, edge, dawn, settled)
+      replays_agree(plan, blank(), met, edge, more, edge, dawn, now + 1)
+      replays_agree(plan, blank(), met, edge, more, edge, dawn, settled)
     } else {
       // The period is newly met. It can only release the gap's skips if it was the first short one.
-      one_more_met(rules, met, more, activity.period, edge, dawn, now + 1)
-      open_periods_cost_only_the_gap(rules, met, edge, dawn, settled, now + 1)
+      one_more_met(plan, met, more, activity.period, edge, dawn, now + 1)
+      open_periods_cost_only_the_gap(plan, met, edge, dawn, settled, now + 1)
       if activity.period < settled {
         prove settled_later == settled
-        one_more_met(rules, met, more, activity.period, edge, dawn, settled)
+        one_more_met(plan, met, more, activity.period, edge, dawn, settled)
       } else {
         prove if activity.period > settled {
           settled_later == settled
@@ -232,8 +299,8 @@ pub fn reporting_is_safe(run: Run, activity: Activity) -> ProofOnly<Bool> {
           settled_later > settled
         }
 
-        replays_agree(rules, blank(), met, edge, more, edge, dawn, settled)
-        open_periods_cost_only_the_gap(rules, more, edge, dawn, settled, settled_later)
+        replays_agree(plan, blank(), met, edge, more, edge, dawn, settled)
+        open_periods_cost_only_the_gap(plan, more, edge, dawn, settled, settled_later)
       }
     }
   }
@@ -248,47 +315,47 @@ pub fn reporting_is_safe(run: Run, activity: Activity) -> ProofOnly<Bool> {
 pub fn a_miss_costs_only_a_whole_gap(run: Run) -> ProofOnly<Bool> {
   claim result
 
-  Run { tracker, taken } = run
-  spec rules = tracker.rules
+  Run { tracker, taken, .. } = run
+  spec plan: Plan = run.plan
   to = tracker.now.checked_add(1) else return proof_only(true)
   var later = copy tracker
   later.advance(to) catch _ { return proof_only(false) }
   before = tracker.status()
   after = later.status()
-  spec closing = tracker.now - rules.allowance
-  spec is_miss = closing >= Int.min_value() and needed_by(rules, taken, closing) > 0
+  spec closing = tracker.now - plan.rules.allowance
+  spec is_miss = closing >= Int.min_value() and needed_by(plan, taken, closing) > 0
   spec is_safe = if not is_miss {
     after.standing() == before.standing()
   } else if before.gap + 1 > before.skips {
     // Only the open periods are left in the streak.
-    after.current == count_met(met_by(rules, taken), closing + 1, to + 1)
+    after.current == count_met(met_by(plan, taken), closing + 1, to + 1)
       and after.skips >= before.skips
       and after.gap == 0
   } else if after.skips < before.skips {
-    paid_for_whole_gap(before, after, misses: before.gap + 1) and has_gap_ended(rules, taken, to)
+    paid_for_whole_gap(before, after, misses: before.gap + 1) and has_gap_ended(plan, taken, to)
   } else {
     after.gap <= before.gap + 1 and after.current == before.current
   }
 
-  proof status_is_right(tracker, taken)
-  proof status_is_right(later, taken)
+  proof status_is_right(tracker, plan, taken)
+  proof status_is_right(later, plan, taken)
   prove is_safe by {
-    met = met_by(rules, taken)
+    met = met_by(plan, taken)
     dawn = Int.min_value()
-    settled = settled_until(rules, taken, tracker.now)
-    settled_later = settled_until(rules, taken, to)
-    idle_stretch(rules, blank(), met, closing, dawn, to, to + 1)
+    settled = settled_until(plan, taken, tracker.now)
+    settled_later = settled_until(plan, taken, to)
+    idle_stretch(plan, blank(), met, closing, dawn, to, to + 1)
     if is_miss {
       // The skips were counted up to the period that closes, and now carry on from its miss.
       prove settled == closing
-      replays_agree(rules, blank(), met, closing, met, closing + 1, dawn, closing)
-      open_periods_add_alike(rules, met, closing, closing + 1, dawn, closing + 1, to + 1)
-      open_periods_cost_only_the_gap(rules, met, closing + 1, dawn, closing + 1, settled_later)
-      open_periods_add_those_met(rules, met, closing + 1, dawn, closing + 1, closing + 1, to + 1)
+      replays_agree(plan, blank(), met, closing, met, closing + 1, dawn, closing)
+      open_periods_add_alike(plan, met, closing, closing + 1, dawn, closing + 1, to + 1)
+      open_periods_cost_only_the_gap(plan, met, closing + 1, dawn, closing + 1, settled_later)
+      open_periods_add_those_met(plan, met, closing + 1, dawn, closing + 1, closing + 1, to + 1)
     } else {
-      replays_agree(rules, blank(), met, closing, met, closing + 1, dawn, to + 1)
-      replays_agree(rules, blank(), met, closing, met, closing + 1, dawn, settled_later)
-      idle_stretch(rules, blank(), met, closing, dawn, settled, settled_later)
+      replays_agree(plan, blank(), met, closing, met, closing + 1, dawn, to + 1)
+      replays_agree(plan, blank(), met, closing, met, closing + 1, dawn, settled_later)
+      idle_stretch(plan, blank(), met, closing, dawn, settled, settled_later)
     }
   }
 
@@ -300,27 +367,129 @@ pub fn a_miss_costs_only_a_whole_gap(run: Run) -> ProofOnly<Bool> {
 pub fn the_skips_cover_every_miss(run: Run, from: Int) -> ProofOnly<Bool> {
   claim result
 
-  Run { tracker, taken } = run
-  spec rules = tracker.rules
+  Run { tracker, taken, .. } = run
+  spec plan: Plan = run.plan
   status = tracker.status()
   spec now = tracker.now
-  spec met = met_by(rules, taken)
-  spec to = settled_until(rules, taken, now)
+  spec met = met_by(plan, taken)
+  spec to = settled_until(plan, taken, now)
 
   // No work period has been met since `from`, and the streak began before that.
   spec is_unpaid = from <= to
     and status.current > count_met(met, from, now + 1)
-    and every period in from..to { rests_in(rules, period) or not met.has(period) }
-  spec is_covered = work_count(rules, from, to) <= status.gap <= status.skips
+    and every period in from..to { rests_in(plan, period) or not met.has(period) }
+  spec is_covered = work_count(plan, from, to) <= status.gap <= status.skips
 
-  proof status_is_right(tracker, taken)
+  proof status_is_right(tracker, plan, taken)
   prove if is_unpaid { is_covered } by {
-    edge = now - rules.allowance
-    misses_stay_in_the_gap(rules, met, edge, Int.min_value(), from, to)
-    open_periods_add_those_met(rules, met, edge, Int.min_value(), from, to, now + 1)
+    edge = now - plan.rules.allowance
+    misses_stay_in_the_gap(plan, met, edge, Int.min_value(), from, to)
+    open_periods_add_those_met(plan, met, edge, Int.min_value(), from, to, now + 1)
   }
 
   proof_only(if is_unpaid { is_covered } else { true })
+}
+
+// Changing the schedule leaves the streak and the record as they were. Only a booking can touch the
+// skips, and they fall only if it lets a met work period pay for the whole gap that there already
+// was.
+pub fn revising_is_safe(run: Run, revision: Revision) -> ProofOnly<Bool> {
+  claim result
+
+  later = run.revised(revision) catch _ { return proof_only(true) }
+  before = run.tracker.status()
+  after = later.tracker.status()
+  spec now = run.tracker.now
+  spec is_safe = after.current == before.current
+    and after.longest == before.longest
+    and after.confirmed_longest == before.confirmed_longest
+    and (revision is :book(_) or after.standing() == before.standing())
+    and if after.skips < before.skips {
+      paid_for_whole_gap(before, after, misses: before.gap)
+        and has_gap_ended(later.plan, run.taken, now)
+    } else {
+      true
+    }
+
+  proof status_is_right(run.tracker, run.plan, run.taken)
+  proof status_is_right(later.tracker, later.plan, run.taken)
+  prove is_safe by {
+    met = met_by(later.plan, run.taken)
+    edge = now - run.tracker.rules.allowance
+    dawn = Int.min_value()
+    settled = settled_until(run.plan, run.taken, now)
+    settled_later = settled_until(later.plan, run.taken, now)
+    if revision is :book(_) {
+      prove settled_later >= settled
+      replays_agree(run.plan, blank(), met_by(run.plan, run.taken), edge, met, edge, dawn, settled)
+      replays_agree(run.plan, blank(), met_by(run.plan, run.taken), edge, met, edge, dawn, now + 1)
+      more_rest_only_holds_the_gap(run.plan, later.plan, met, edge, dawn, settled)
+      more_rest_only_holds_the_gap(run.plan, later.plan, met, edge, dawn, now + 1)
+      open_periods_cost_only_the_gap(later.plan, met, edge, dawn, settled, settled_later)
+      open_periods_cost_only_the_gap(later.plan, met, edge, dawn, settled, now + 1)
+    } else {
+      prove settled_later == settled
+      same_past(run.plan, run.taken, later.plan, run.taken, now, settled)
+      same_past(run.plan, run.taken, later.plan, run.taken, now, now + 1)
+    }
+  }
+
+  proof_only(is_safe)
+}
+
+// Changing the schedule alters neither what a closed period asked for, nor the standing after it.
+pub fn closed_periods_stay(run: Run, revision: Revision, period: Int) -> ProofOnly<Bool> {
+  claim result
+
+  if period >= run.tracker.first_open() { return proof_only(true) }
+  later = run.revised(revision) catch _ { return proof_only(true) }
+  spec now = run.tracker.now
+  spec is_unchanged = ask_alike(run.plan, later.plan, period)
+    and standing_before(run.plan, run.taken, now, period + 1)
+      == standing_before(later.plan, later.taken, now, period + 1)
+
+  proof same_past(run.plan, run.taken, later.plan, later.taken, now, period + 1)
+  proof_only(is_unchanged)
+}
+
+// Time off is never due, and it costs nothing when it closes, however much of it there is.
+pub fn time_off_is_never_a_miss(run: Run, to: Int) -> ProofOnly<Bool> {
+  claim result
+
+  Run { tracker, taken, .. } = run
+  var later = copy tracker
+  later.advance(to) catch _ { return proof_only(to < tracker.now) }
+  before = tracker.status()
+  after = later.status()
+  spec is_due_off = before.next_due is some(due) and is_off(run.plan.leave, due.period)
+  spec is_all_off = every period in tracker.first_open()..later.first_open() {
+    is_off(run.plan.leave, period)
+  }
+
+  proof next_due_is_right(tracker, run.plan, taken)
+  prove every period: Int {
+    if is_off(run.plan.leave, period) { rests_in(run.plan, period) }
+  }
+
+  _ = waiting_is_safe(run, to)
+  proof_only(
+    not is_due_off and if is_all_off { after.standing() == before.standing() } else { true }
+  )
+}
+
+// Activity in a period of time off spends no skip, and pays for no miss.
+pub fn time_off_spends_no_skip(run: Run, activity: Activity) -> ProofOnly<Bool> {
+  claim result
+
+  var later = copy run.tracker
+  later.record(activity) catch _ { return proof_only(true) }
+  before = run.tracker.status()
+  after = later.status()
+  spec is_free = after.skips >= before.skips and after.gap == before.gap
+
+  prove if is_off(run.plan.leave, activity.period) { rests_in(run.plan, activity.period) }
+  _ = reporting_is_safe(run, activity)
+  proof_only(if is_off(run.plan.leave, activity.period) { is_free } else { true })
 }
 
 // The skips in hand covered every miss, no more than one went on each, and the streak goes on.
@@ -331,18 +500,10 @@ spec fn paid_for_whole_gap(before: Status, after: Status, misses: Int) -> Bool {
 }
 
 // An open work period is met, and none before it is short. So the gap before it can't grow.
-spec fn has_gap_ended(rules: Rules, history: [Activity], now: Int) -> Bool {
-  first_open = max(now - rules.allowance, Int.min_value())
+spec fn has_gap_ended(plan: Plan, history: [Activity], now: Int) -> Bool {
+  first_open = max(now - plan.rules.allowance, Int.min_value())
   any last in first_open..=now {
-    not rests_in(rules, last)
-      and every period in first_open..=last { needed_by(rules, history, period) == 0 }
+    not rests_in(plan, last)
+      and every period in first_open..=last { needed_by(plan, history, period) == 0 }
   }
-}
-
-proof fn same_totals(rules: Rules, a: [Activity], b: [Activity], now: Int, to: Int) {
-  require every period: Int { total_of(a, period) == total_of(b, period) }
-  claim standing_before(rules, a, now, to) == standing_before(rules, b, now, to)
-
-  edge = now - rules.allowance
-  replays_agree(rules, blank(), met_by(rules, a), edge, met_by(rules, b), edge, Int.min_value(), to)
 }

@@ -53,14 +53,15 @@ pub Tracker is StandIn {
     SavedTally { streak, longest, skips, gap } = closed
     rules = Rules { quota, pattern, skip_every, max_skips, allowance }
     first_open = rules.first_open(now)
-    schedule = try read_schedule(listed, first_open)
+    schedule = try read_schedule(listed)
 
+    if not schedule.has_nothing_before(first_open) { return none }
     if longest > max_saved_count or skips > max_saved_count { return none }
     if streak > longest or gap > skips or (streak == 0 and gap > 0) { return none }
 
     // Beyond a full hand, one skip may be waiting for each miss in the gap.
     if max_skips is some(most) and (gap > most or skips - gap > most) { return none }
-    if open.any((period, total) => period < first_open or period > now) { return none }
+    if open.any((period, _) => period < first_open or period > now) { return none }
     if open.any((period, total) => total > schedule.quota(rules, period)) { return none }
 
     Tracker { rules, now, closed: Tally { streak, longest, skips, gap }, open, schedule }
@@ -72,11 +73,9 @@ fn saved_schedule(schedule: Schedule) -> SavedSchedule? {
   SavedSchedule { time_off: schedule.time_off.ranges, goal_changes: schedule.goals.changes }
 }
 
-// Returns none if the schedule is out of order, or has anything that concerns only closed periods.
-fn read_schedule(take saved: SavedSchedule?, first_open: Int) -> Schedule? {
+// Returns none if the schedule is out of order.
+fn read_schedule(take saved: SavedSchedule?) -> Schedule? {
   SavedSchedule { time_off, goal_changes } = saved else return Schedule {}
-  if time_off.any(range => range.first < first_open) { return none }
-  if goal_changes.get(1) is some(second) and second.from <= first_open { return none }
   Schedule {
     time_off: try Bookings.from_sorted(time_off),
     goals: try Goals.from_sorted(goal_changes),

@@ -40,6 +40,20 @@ pub fn Tracker.scheduled(self, period: Int) -> Scheduled? {
 // Makes some open or future periods rest periods, whatever their pattern says. Their activity
 // stays.
 pub fn Tracker.book_time_off(edit self, range: TimeOff) fails ScheduleRefusal {
+  claim succeeds == (@now - @rules.allowance <= range.first <= range.last)
+  claim if fails :backward(first, last) { range.first == first > last == range.last }
+  claim if fails :too_late(period, first_open) {
+    period == range.first < first_open == @first_open()
+  }
+
+  claim never (fails :already_begun(_, _))
+  claim if fails { identical(self, old self) } else { @has_only_rescheduled(old self) }
+  claim every plan: Plan, history: List<Activity> {
+    if succeeds and (old self).follows(plan, history) { @follows(plan.booking(range), history) }
+  } by {
+    follows_new_plan(old self, self, plan, plan.booking(range), history)
+  }
+
   refuse_backward(range)
   if range.first < @first_open() { fail :too_late(range.first, @first_open()) }
 
@@ -48,6 +62,17 @@ pub fn Tracker.book_time_off(edit self, range: TimeOff) fails ScheduleRefusal {
 
 // Has some future periods follow their pattern again, whichever of them were booked.
 pub fn Tracker.cancel_time_off(edit self, range: TimeOff) fails ScheduleRefusal {
+  claim succeeds == (@now < range.first <= range.last)
+  claim if fails :backward(first, last) { range.first == first > last == range.last }
+  claim if fails :already_begun(period, now) { period == range.first <= now == @now }
+  claim never (fails :too_late(_, _))
+  claim if fails { identical(self, old self) } else { @has_only_rescheduled(old self) }
+  claim every plan: Plan, history: List<Activity> {
+    if succeeds and (old self).follows(plan, history) { @follows(plan.canceling(range), history) }
+  } by {
+    follows_new_plan(old self, self, plan, plan.canceling(range), history)
+  }
+
   refuse_backward(range)
   if range.first <= @now { fail :already_begun(range.first, @now) }
 
@@ -57,6 +82,15 @@ pub fn Tracker.cancel_time_off(edit self, range: TimeOff) fails ScheduleRefusal 
 // Sets the quota and the pattern from a future period on, until the next change starts. It replaces
 // any change for the same period.
 pub fn Tracker.change_goal(edit self, change: GoalChange) fails ScheduleRefusal {
+  claim succeeds == (@now < change.from)
+  claim if fails reason { reason == :already_begun(change.from, @now) }
+  claim if fails { identical(self, old self) } else { @has_only_rescheduled(old self) }
+  claim every plan: Plan, history: List<Activity> {
+    if succeeds and (old self).follows(plan, history) { @follows(plan.changing(change), history) }
+  } by {
+    follows_new_plan(old self, self, plan, plan.changing(change), history)
+  }
+
   if change.from <= @now { fail :already_begun(change.from, @now) }
 
   @schedule.goals.put(change)
@@ -64,4 +98,12 @@ pub fn Tracker.change_goal(edit self, change: GoalChange) fails ScheduleRefusal 
 
 fn refuse_backward(range: TimeOff) fails ScheduleRefusal {
   if range.last < range.first { fail :backward(range.first, range.last) }
+}
+
+// The rules, the current period, the closed periods' tally and the open ones' activity all stay.
+internal spec fn Tracker.has_only_rescheduled(self, before: Tracker) -> Bool {
+  @rules == before.rules
+    and @now == before.now
+    and @closed == before.closed
+    and identical(@open, before.open)
 }

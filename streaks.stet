@@ -14,11 +14,14 @@ import bytes { Bytes }
 import json { Json }
 import ./bookings { Bookings }
 import ./definition {
-  Standing, blank, first_short_in, held, is_due, is_sound, met_by, needed_by, on_many_met, replay,
-  reported, rests_in, standing_before, survives_a_miss, total_of,
+  Plan, Standing, agree_from, ask_alike, blank, first_short_in, have_same_settings, held, is_due,
+  is_off, is_sound, met_by, needed_by, on_many_met, plan_of, quota_in, replay, reported, rests_in,
+  standing_before, survives_a_miss, total_of,
 }
 import ./goals { Goals }
-import ./lemmas { idle_stretch, open_stretch, quiet_stretch, replay_in_two, replays_agree }
+import ./lemmas {
+  idle_stretch, open_stretch, plans_replay_alike, quiet_stretch, replay_in_two, replays_agree,
+}
 import ./rules as settings
 import ./schedule { Schedule }
 import ./tally { Tally, add_counts }
@@ -110,15 +113,18 @@ pub type Tracker {
   schedule: Schedule,
 }
   claim every period, total in @open {
-    @now - @rules.allowance <= period <= @now and total <= @schedule.quota(@rules, period)
+    @now - @rules.allowance <= period <= @now and total <= quota_in(@schedule.plan(@rules), period)
   }
   claim if @rules.max_skips is some(most) {
     @closed.gap <= most and @closed.skips - @closed.gap <= most
   }
+  claim @schedule.has_nothing_before(@rules.first_open(@now))
 
 // Starts with no activity, in the period `now`.
 pub fn Tracker.new(take rules: Rules, now: Int) -> Tracker {
-  claim result.follows([]) and result.rules == old rules and result.now == now
+  claim result.follows(plan_of(old rules, [], []), [])
+    and result.rules == old rules
+    and result.now == now
 
   Tracker { rules, now, closed: Tally {}, open: Map(), schedule: Schedule {} }
 }
@@ -138,7 +144,9 @@ pub fn Tracker.from_history(take rules: Rules, history: [Activity], now: Int) ->
 
   claim never (fails :too_late(_, _))
   claim if succeeds {
-    result.follows(history) and result.rules == old rules and result.now == now
+    result.follows(plan_of(old rules, [], []), history)
+      and result.rules == old rules
+      and result.now == now
   }
 
   Tracker.from_log(rules, Schedule {}, history, now)
@@ -153,9 +161,28 @@ pub fn Tracker.from_scheduled_history(
   goal_changes: [GoalChange],
   now: Int,
 ) -> Tracker fails Refusal | ScheduleRefusal {
+  claim fails
+    == (time_off.any(range => range.last < range.first)
+      or history.any(activity => activity.amount < 0 or activity.period > now))
+  claim if fails ScheduleRefusal(reason) {
+    reason is :backward(first, last) and last < first and time_off.has(TimeOff { first, last })
+  }
+
+  claim if fails Refusal(reason) { is_fault_in(history, now, reason) }
+  claim if succeeds {
+    result.follows(plan_of(old rules, time_off, goal_changes), history)
+      and result.rules == old rules
+      and result.now == now
+  }
+
   for range in time_off { refuse_backward(range) }
   schedule = Schedule { time_off: Bookings.from_log(time_off), goals: Goals.from_log(goal_changes) }
-  Tracker.from_log(rules, schedule, history, now)
+  spec sorted = schedule.plan(rules)
+  spec given = plan_of(rules, time_off, goal_changes)
+  prove agree_from(sorted, given, Int.min_value())
+  tracker = Tracker.from_log(rules, schedule, history, now)
+  proof follows_new_plan(tracker, tracker, sorted, given, history)
+  tracker
 }
 
 fn Tracker.from_log(
@@ -164,9 +191,17 @@ fn Tracker.from_log(
   history: [Activity],
   now: Int,
 ) -> Tracker fails Refusal {
+  spec whole = (old schedule).plan(old rules)
+  claim fails == history.any(activity => activity.amount < 0 or activity.period > now)
+  claim if fails reason { is_fault_in(history, now, reason) }
+  claim if succeeds {
+    result.follows(whole, history) and result.rules == old rules and result.now == now
+  }
+
   var progress = Progress()
   for at, activity in history {
-    invariant sums_up(progress, rules, history[..at], from: Int.min_value())
+    invariant sums_up(progress, schedule.plan(rules), history[..at], from: Int.min_value())
+    invariant every period, _ in progress { period <= now }
 
     if refusal(activity, Int.min_value(), now) is some(reason) { fail reason }
     add_progress(edit progress, activity, schedule.quota(rules, activity.period))
@@ -174,10 +209,24 @@ fn Tracker.from_log(
 
   first_open = rules.first_open(now)
   closed = close_periods(rules, schedule, Tally {}, progress, Int.min_value(), first_open)
-  proof totals_carry_on(rules, history, progress, now, now, Int.min_value(), first_open)
+  proof totals_carry_on(whole, whole, history, progress, now, now, Int.min_value(), first_open)
   progress.retain((period, _) => period >= first_open)
   schedule.forget_before(first_open)
+  prove agree_from(schedule.plan(rules), whole, first_open)
+  prove every period, total in progress {
+    first_open <= period <= now and total <= quota_in(whole, period)
+  }
+
   Tracker { rules, now, closed, open: progress, schedule }
+}
+
+spec fn is_fault_in(history: [Activity], now: Int, reason: Refusal) -> Bool {
+  match reason {
+    :negative_amount(amount) => amount < 0 and history.any(activity => activity.amount == amount)
+    :too_early(period, current) =>
+      period > current == now and history.any(activity => activity.period == period)
+    :too_late(_, _) => false
+  }
 }
 
 // The earliest period that activity can still be recorded for.
@@ -198,16 +247,16 @@ pub fn Tracker.record(edit self, activity: Activity) fails Refusal {
 
   claim if fails { identical(self, old self) }
   claim @rules == old @rules and @now == old @now and @closed == old @closed
-  claim every history: List<Activity> {
-    if succeeds and (old self).follows(history) { @follows(history + [activity]) }
+  claim every plan: Plan, history: List<Activity> {
+    if succeeds and (old self).follows(plan, history) { @follows(plan, history + [activity]) }
   }
 
   if refusal(activity, @first_open(), @now) is some(reason) { fail reason }
   add_progress(edit @open, activity, @quota(activity.period))
-  prove every history: List<Activity> {
-    if (old self).follows(history) { @follows(history + [activity]) }
+  prove every plan: Plan, history: List<Activity> {
+    if (old self).follows(plan, history) { @follows(plan, history + [activity]) }
   } by {
-    closed_periods_stay(old self, history, activity)
+    same_past(plan, history, plan, history + [activity], @now, @first_open())
   }
 }
 
@@ -217,8 +266,8 @@ pub fn Tracker.advance(edit self, to: Int) fails WentBack {
   claim if fails WentBack { now: current, to: asked } { current == @now and asked == to }
   claim if fails { identical(self, old self) } else { @now == to and @rules == old @rules }
   claim @closed.longest >= old @closed.longest
-  claim every history: List<Activity> {
-    if (old self).follows(history) { @follows(history) }
+  claim every plan: Plan, history: List<Activity> {
+    if (old self).follows(plan, history) { @follows(plan, history) }
   }
 
   if to < @now { fail WentBack { now: @now, to } }
@@ -228,18 +277,27 @@ pub fn Tracker.advance(edit self, to: Int) fails WentBack {
   @open.retain((period, _) => period >= first_open)
   @schedule.forget_before(first_open)
   @now = to
-  prove every history: List<Activity> {
-    if (old self).follows(history) { @follows(history) }
+  prove every plan: Plan, history: List<Activity> {
+    if (old self).follows(plan, history) { @follows(plan, history) }
   } by {
-    if (old self).follows(history) {
-      totals_carry_on(@rules, history, old @open, old @now, to, (old self).first_open(), first_open)
+    if (old self).follows(plan, history) {
+      totals_carry_on(
+        plan,
+        (old self).plan(),
+        history,
+        old @open,
+        old @now,
+        to,
+        (old self).first_open(),
+        first_open,
+      )
     }
   }
 }
 
 pub fn Tracker.status(self) -> Status {
   spec hoped = @standing_at(@now + 1)
-  spec kept = @standing_at(first_short_in(@rules, @met(), @first_open(), @now + 1))
+  spec kept = @standing_at(first_short_in(@plan(), @met(), @first_open(), @now + 1))
   claim result.current == hoped.streak and result.longest == hoped.longest
   claim result.skips == held(@rules, kept.skips) and result.gap == kept.gap
   claim result.confirmed_longest == @closed.longest
@@ -262,10 +320,9 @@ pub fn Tracker.status(self) -> Status {
   settled = @walk_from(@first_open())
   at_stake = @first_at_stake()
   due = if at_stake == @first_open() { settled } else { @walk_from(at_stake) }
-  met_count = @open.count((period, total) => total >= @quota(period))
-  current = add_counts(@closed.streak, met_count)
+  current = add_counts(@closed.streak, @met_through(@now))
 
-  proof open_stretch(@rules, @closed.standing(), @met(), @first_open(), @now + 1)
+  proof open_stretch(@plan(), @closed.standing(), @met(), @first_open(), @now + 1)
   prove is_sound(@rules, @closed.standing())
 
   Status {
@@ -289,7 +346,13 @@ pub fn Tracker.needed_in(self, period: Int) -> NonNegative? {
   if period < @first_open() { none } else { @shortfall(period) }
 }
 
-fn Tracker.quota(self, period: Int) -> Positive { @schedule.quota(@rules, period) }
+fn Tracker.quota(self, period: Int) -> Positive {
+  claim result == quota_in(@plan(), period)
+  claim never panics
+  claim terminates
+
+  @schedule.quota(@rules, period)
+}
 
 fn Tracker.is_rest(self, period: Int) -> Bool { @schedule.is_rest(@rules, period) }
 
@@ -303,7 +366,7 @@ data Walk { short: Int?, tally: Tally }
 fn Tracker.walk_from(self, from: Int) -> Walk {
   require @first_open() <= from <= @now
 
-  spec end = first_short_in(@rules, @met(), from, @now + 1)
+  spec end = first_short_in(@plan(), @met(), from, @now + 1)
   claim result.short == @first_short(from)
   claim result.tally.standing() == @standing_at(end)
 
@@ -321,6 +384,7 @@ fn Tracker.first_short(self, from: Int) -> Int? {
 
   var next = from
   loop {
+    invariant next >= from and every period in from..next { @shortfall(period) == 0 }
     decreases Int.max_value() - next
 
     // A stretch that has work is short within one round of its pattern after the last met period.
@@ -339,7 +403,7 @@ fn Tracker.first_short(self, from: Int) -> Int? {
 fn Tracker.tally_through(self, last: Int) -> Tally {
   claim result.standing() == @standing_at(last + 1)
 
-  met_count = @open.count((period, total) => period <= last and total >= @quota(period))
+  met_count = @met_through(last)
   is_all_rest =
     @open.all((period, total) => period > last or total < @quota(period) or @is_rest(period))
   var tally = @closed
@@ -349,10 +413,22 @@ fn Tracker.tally_through(self, last: Int) -> Tally {
     tally = tally.after_met(@rules, is_all_rest)
   }
 
-  prove @met().count(period => period < last + 1) == met_count
-  prove @met().all(period => period >= last + 1 or rests_in(@rules, period)) == is_all_rest
-  proof open_stretch(@rules, @closed.standing(), @met(), @first_open(), last + 1)
+  prove @met().all(period => period >= last + 1 or rests_in(@plan(), period)) == is_all_rest
+  proof open_stretch(@plan(), @closed.standing(), @met(), @first_open(), last + 1)
   tally
+}
+
+// Counts the met open periods up to and including `last`.
+fn Tracker.met_through(self, last: Int) -> NonNegative {
+  claim result == @met().count(period => period < last + 1)
+
+  proof met_before(@open, @plan(), last + 1)
+  proof count_same(
+    @open.entry_list(),
+    entry => entry.key < last + 1 and entry.value >= quota_in(@plan(), entry.key),
+    entry => entry.key <= last and entry.value >= @quota(entry.key),
+  )
+  @open.count((period, total) => period <= last and total >= @quota(period))
 }
 
 // The first open period that's part of the current streak, or `now` if there's no streak.
@@ -399,21 +475,22 @@ fn close_periods(
 ) -> Tally {
   require from <= to
   proved require is_sound(rules, before.standing())
-  spec all_met = met_in(progress, rules.quota)
-  claim result.standing() == replay(rules, before.standing(), all_met, to, from, to)
+  spec plan = schedule.plan(rules)
+  spec all_met = met_in(progress, plan)
+  claim result.standing() == replay(plan, before.standing(), all_met, to, from, to)
 
   var tally = before, next = from
   met = met_periods(rules, schedule, progress, from, to)
   for at, period in met {
     invariant from <= next <= to and next == if at == 0 { from } else { met[at - 1] + 1 }
-    invariant tally.standing() == replay(rules, before.standing(), all_met, to, from, next)
+    invariant tally.standing() == replay(plan, before.standing(), all_met, to, from, next)
 
     prove every other in met { other < next or other >= period }
     prove every other in all_met {
       if from <= other < to { met.has(other) }
     }
 
-    proof quiet_stretch(rules, before.standing(), all_met, to, from, next, period)
+    proof quiet_stretch(plan, before.standing(), all_met, to, from, next, period)
     tally = tally.after_missed(rules, schedule.work_between(rules, next, period))
     tally = tally.after_met(rules, schedule.is_rest(rules, period))
     next = period + 1
@@ -425,7 +502,7 @@ fn close_periods(
     if from <= other < to { met.has(other) }
   }
 
-  proof quiet_stretch(rules, before.standing(), all_met, to, from, next, to)
+  proof quiet_stretch(plan, before.standing(), all_met, to, from, next, to)
   tally.after_missed(rules, schedule.work_between(rules, next, to))
 }
 
@@ -439,7 +516,8 @@ fn met_periods(
 ) -> List<Int> {
   claim every period: Int {
     result.has(period)
-      == (from <= period < to and total_in(progress, period) >= schedule.quota(rules, period))
+      == (from <= period < to
+        and total_in(progress, period) >= quota_in(schedule.plan(rules), period))
   }
 
   claim every i in 0..result.size {
