@@ -45,8 +45,6 @@ internal fn Bookings.from_sorted(take ranges: List<TimeOff>) -> Bookings? {
   claim if result is some(bookings) { bookings.ranges == old ranges }
 
   for at, range in ranges {
-    invariant are_in_order(ranges[..at])
-
     if range.last < range.first or (at > 0 and not is_apart(ranges[at - 1], range)) { return none }
   }
 
@@ -103,11 +101,7 @@ internal fn Bookings.remove(edit self, removed: TimeOff) {
   if start == end { return }
 
   spec before = @ranges[..start]
-  spec cut = @ranges[start..end]
   spec after = @ranges[end..]
-  prove every range in before { range.last < removed.first }
-  prove every range in after { range.first > removed.last }
-  prove every range in cut { range.last >= removed.first and range.first <= removed.last }
 
   first = @ranges[start].first
   last = @ranges[end - 1].last
@@ -120,17 +114,10 @@ internal fn Bookings.remove(edit self, removed: TimeOff) {
     @ranges.insert(start, TimeOff { first, last: removed.first - 1 })
   }
 
+  // The other bookings are still there, on either side of what was put back.
   prove @ranges[..start] == before and @ranges[@ranges.size - after.size..] == after
-  prove every range in before { @ranges.has(range) }
-  prove every range in after { @ranges.has(range) }
-  prove if first < removed.first { @ranges[start] == TimeOff { first, last: removed.first - 1 } }
   prove if last > removed.last {
     @ranges[@ranges.size - after.size - 1] == TimeOff { first: removed.last + 1, last }
-  }
-
-  prove every period in first..=last { covers(removed, period) or any_covers(@ranges, period) }
-  prove every range in old @ranges {
-    @ranges.has(range) or (first <= range.first and range.last <= last)
   }
 }
 

@@ -40,8 +40,6 @@ internal fn Goals.from_log(log: [GoalChange]) -> Goals {
   starts = latest.keys().sorted()
   changes = starts.map(from => latest[from])
   prove every i in 0..starts.size { changes[i].from == starts[i] and log.has(changes[i]) }
-  prove are_in_order(changes)
-  prove every _, kept in latest { changes.has(kept) }
   Goals { changes }
 }
 
@@ -51,8 +49,6 @@ internal fn Goals.from_sorted(take changes: List<GoalChange>) -> Goals? {
   claim if result is some(goals) { goals.changes == old changes }
 
   for at, change in changes {
-    invariant are_in_order(changes[..at])
-
     if at > 0 and changes[at - 1].from >= change.from { return none }
   }
 

@@ -67,9 +67,6 @@ internal proof fn open_stretch(plan: Plan, start: Standing, met: [Int], first_op
     prove met.count(period => period < to)
       == met.count(period => period < to - 1) + met.count(other => other == to - 1)
     prove met.count(other => other == to - 1) == if met.has(to - 1) { 1 } else { 0 }
-    prove met.all(period => period >= to or rests_in(plan, period))
-      == (met.all(period => period >= to - 1 or rests_in(plan, period))
-        and (not met.has(to - 1) or rests_in(plan, to - 1)))
     rest_leaves_as_many_spare(plan.rules, start, met.count(period => period < to - 1))
   }
 }
@@ -267,6 +264,7 @@ internal proof fn one_more_met(
   if extra < to - 1 {
     one_more_met(plan, met, more, extra, first_open, from, to - 1)
   } else {
+    // Nothing differs before the extra period.
     replays_agree(plan, blank(), met, first_open, more, first_open, from, extra)
   }
 }

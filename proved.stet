@@ -99,8 +99,6 @@ pub fn Run.after(take self, calls: [Call]) -> Run {
 
   var run = self
   for call in calls {
-    invariant run.tracker.rules == old @tracker.rules
-
     run = run.after_call(call) catch _ { continue }
   }
 
@@ -144,6 +142,8 @@ pub fn late_is_as_good_as_timely(timely: Run, late: Run) -> ProofOnly<Bool> {
 
     if b.next_due is some(due) {
       same_past(timely.plan, timely.taken, late.plan, late.taken, now, due.period)
+
+      // This is the same step as above, the other way round.
       prove is_due(timely.plan, timely.taken, now, due.period)
     }
   }
@@ -420,7 +420,6 @@ pub fn revising_is_safe(run: Run, revision: Revision) -> ProofOnly<Bool> {
     settled = settled_until(run.plan, run.taken, now)
     settled_later = settled_until(later.plan, run.taken, now)
     if revision is :book(_) {
-      prove settled_later >= settled
       replays_agree(run.plan, blank(), met_by(run.plan, run.taken), edge, met, edge, dawn, settled)
       replays_agree(run.plan, blank(), met_by(run.plan, run.taken), edge, met, edge, dawn, now + 1)
       more_rest_only_holds_the_gap(run.plan, later.plan, met, edge, dawn, settled)

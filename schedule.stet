@@ -50,6 +50,8 @@ internal fn Schedule.work_between(self, rules: Rules, from: Int, to: Int) -> i12
 
     stretch = @stretch_from(rules, next)
     end = min(stretch.last, to - 1) + 1
+
+    // Up to `end`, the plan's work periods are just those of this pattern.
     proof one_pattern_stretch(@plan(rules), stretch.pattern, from, next, end)
     count += work_between(stretch.pattern, next, end)
     next = end
