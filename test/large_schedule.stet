@@ -20,6 +20,11 @@ fn main() {
   if past.status().current != rounds { panic("the streak runs through every round") }
   if json.encode(past).size > 300 { panic("a save drops the closed rounds") }
 
+  all_open =
+    Tracker.from_scheduled_history(Rules { allowance: end }, history, time_off, changes, now: end)
+  if all_open.status().next_due?.period != end { panic("no open round is short") }
+  if json.decode_strict<Tracker>(json.encode(all_open)) != all_open { panic("it reads back") }
+
   var future = Tracker.from_scheduled_history(Rules {}, [], time_off, changes, now: 0)
   if bytes.try_decode<Tracker>(bytes.encode(future)) != future { panic("it reads back") }
   future.book_time_off(TimeOff { first: 0, last: end - 1 })
