@@ -1,5 +1,5 @@
 # streaks
-Counts how many periods in a row a goal was met, with a quota, rest periods, earned skips and an allowance for activity that's reported late. A period is any Int that you choose, such as the number of a day, a week or a build. The package reads no clock and no files.
+Counts how many periods in a row a goal was met, with a quota, rest periods, earned skips and an allowance for activity that's reported late. Time off can be booked, and the goal changed, as it runs. A period is any Int that you choose, such as the number of a day, a week or a build. The package reads no clock and no files.
 
 Add it to a program with `stet add DIR habits/streaks`, where DIR is this folder.
 
@@ -44,15 +44,33 @@ A number that's out of range panics, so check one from a user with `Positive.of(
 - A work period that closes short is a *miss*. The misses between two met work periods are one *gap*.
 - If the skips in hand cover the whole gap, the streak goes on, and they're spent when the next work period is met. If the gap outgrows them, the streak ends, and they're all kept for the next one.
 
+## Time off and new goals
+Import `TimeOff` and `GoalChange` too. A call that's refused fails with a `ScheduleRefusal`, and changes nothing.
+```stet
+tracker.book_time_off(TimeOff { first: 7, last: 18 })  // Both ends are included.
+tracker.cancel_time_off(TimeOff { first: 17, last: 18 })
+tracker.change_goal(GoalChange { from: 21, quota: 30, pattern: rules.pattern })
+```
+- Time off is rest, whatever the pattern says. It can be booked late, within the allowance.
+- Its activity stays. A met period becomes a met rest period, so a gap that it had paid for waits for the next met work period.
+- A goal holds until the next change starts. Changes may be made in any order, and a second for the same period replaces the first. Every pattern has its first item at period 0.
+- Each period is judged by its own goal, even if it's reported after another has started. The streak, the record, the skips, a gap and time off all carry over.
+- `tracker.rules` stays what the tracker started with, so ask `scheduled` about a period.
+
 ## Calls
 | Call | What it does |
 |-|-|
 | `Tracker(rules, now)` | Starts with no activity. |
-| `Tracker.from_history(rules, activities, now)` | Starts from a log in any order, as if all of it had been on time. Use it to change the rules, too. |
+| `Tracker.from_history(rules, activities, now)` | Starts from a log in any order, as if all of it had been on time. Use it to change the skip settings or the allowance, too. |
+| `Tracker.from_scheduled_history(rules, activities, time_off, goal_changes, now)` | Does the same with a schedule, which may reach into the past. Of two changes for one period, the later in the list wins. Leave out time off that was canceled. A range that ends before it begins fails with `:backward`. |
 | `advance(to)` | Moves to a period. Call it whenever time may have passed, before you record or read. It fails with `WentBack` for an earlier period. |
 | `record(activity)` | Adds an amount to an open period, or fails with `:too_late`, `:too_early` or `:negative_amount`. |
+| `book_time_off(range)` | Makes open or future periods rest, or fails with `:too_late` or `:backward`. Bookings may overlap or repeat. |
+| `cancel_time_off(range)` | Has future periods follow their pattern again, or fails with `:already_begun` or `:backward`. It may cover part of a booking, several or none. |
+| `change_goal(change)` | Sets the quota and the pattern from a future period, or fails with `:already_begun`. |
 | `status()` | Returns the fields below. |
 | `needed_in(period)` | Returns what a period still needs, or none if it's closed. |
+| `scheduled(period)` | Returns a period's `quota` and its `kind`, which is `:work`, `:rest` or `:time_off`, or none if it's closed. Time off wins over rest. |
 | `first_open()` | Returns the earliest period that takes activity. |
 
 | Status | Meaning |
@@ -61,37 +79,45 @@ A number that's out of range panics, so check one from a user with `Positive.of(
 | `confirmed_longest` | The record among closed periods. |
 | `skips`, `gap` | The skips in hand, and how many of them are held for misses that are still to be paid for. |
 | `needed` | What the current period still needs. |
-| `next_due` | The first work period that the streak needs and that's still short, the `amount` that it lacks, and whether you `can_skip` it. |
+| `next_due` | The first work period that the streak needs and that's still short, the `amount` that it lacks, and whether you `can_skip` it. It's none only if no work period is left. |
 
 `current` and `longest` pass over an open period that's short. So if yesterday is short and today is met, today extends the streak, and that's revised if yesterday closes with no skip to cover it. **Base awards on `confirmed_longest`,** which never goes down.
 
 `skips` and `gap` wait for such a period. Today neither earns nor spends a skip until yesterday is met or closes. The periods before a new tracker's first are open and short too, so its first skips can show up to `allowance` periods late.
 
-To save a tracker, use `json.encode` or `bytes.encode`. Read it back with `json.decode_strict` or `bytes.try_decode`. Plain `json.decode` skips names that it doesn't know, so it takes a misspelled `skip_every` or `max_skips` for none. Read `Rules` and `Activity` strictly too, or a misspelled field gets its default. A saved tracker holds only a tally and the open periods, so its size doesn't grow with its history. `advance` and `status` take longer with a longer pattern or more open periods that have activity, but not with a longer jump.
+To save a tracker, use `json.encode` or `bytes.encode`. Read it back with `json.decode_strict` or `bytes.try_decode`. Plain `json.decode` skips names that it doesn't know, so it takes a misspelled `skip_every`, `max_skips` or `schedule` for none. Read `Rules` and `Activity` strictly too, or a misspelled field gets its default. A saved tracker holds only its rules, a tally, the open periods and the schedule from those on, so its size doesn't grow with its history.
+
+Saves from before there were schedules are still read. A release from before then refuses any bytes that this one writes. It reads the JSON of a tracker with no schedule, but refuses a schedule if it reads strictly, and otherwise drops it.
+
+Calls take longer with a longer pattern, more open periods that have activity, or more bookings and changes that haven't closed. They don't with a longer jump, a longer booking or a change that's further away.
 
 ## What's proved
-These hold for all rules, and for any series of calls on a tracker that's new or built from a log.
+These hold for all rules, and for any series of calls on a tracker that's new or built from a log, including calls that change its schedule. Rest includes time off.
 
 **The spec's rules,** as a caller sees them in one status and the next (proved.stet):
 - Time passing changes neither the streak, the record nor the skips, unless a work period closes short. So an open period never breaks a streak, and resting costs nothing.
 - Recording activity never lowers the streak or the record. Recording it for a rest period never lowers `skips` or `gap`.
-- `skips` falls only to pay for a whole gap: the skips in hand cover every miss in it, no more than one goes on each, no open period can still widen it, and the streak goes on. A miss cuts the streak if, and only if, the gap outgrows the skips, and then none in hand is lost. This is stated for `record` and for an `advance` by one period. A longer jump ends where its single periods would.
+- `skips` falls only to pay for a whole gap: the skips in hand cover every miss in it, no more than one goes on each, no open period can still widen it, and the streak goes on. A miss cuts the streak if, and only if, the gap outgrows the skips, and then none in hand is lost. This is stated for `record`, for a change to the schedule and for an `advance` by one period. A longer jump ends where its single periods would.
 - A streak never carries on across more misses than there are skips in hand. Every miss since the streak's last met work period is in `gap`, whatever was done in the rest periods among them.
-- The whole status, with `next_due`, depends only on the rules, each period's total and the current period. So late activity gives the same one as timely activity.
-- With no more activity, the streak is whole for as long as the `next_due` period is open. It survives that period closing exactly when `can_skip` says so.
+- The whole status, with `next_due`, depends only on the skip settings, the allowance, the current period, and each period's total, its quota and whether it's rest. So it makes no difference when or in what order things were reported, booked or changed.
+- With no more activity and no change to the schedule, the streak is whole for as long as the `next_due` period is open. It survives that period closing exactly when `can_skip` says so.
+- Booking, canceling or changing the goal leaves the streak, the record and what each closed period counted for as they were. Only a booking can change `skips` or `gap`.
+- Time off is never due. It costs nothing when it closes, and activity in it spends no skip.
 
 **The numbers and the calls:**
-- Every field of the status, and each period's needed amount, is what you get by reading all the accepted activity one period at a time (definition.stet).
+- Every field of the status, and each period's needed amount, quota and kind, is what you get by reading all the accepted activity, bookings, cancellations and changes one period at a time (definition.stet).
 - `skips` is never more than `max_skips`, and the confirmed record never goes down. Both hold for a tracker that was read back, too.
-- `record` and `advance` refuse exactly what's described above, and a refusal changes nothing. `from_history` refuses just a log with future or negative activity. The reason that each of them gives is true.
+- `record`, `advance` and the three calls that change the schedule refuse exactly what's described above, and a refusal changes nothing. `from_history` refuses just a log with future or negative activity, and `from_scheduled_history` just that or a backward range. The reason that each of them gives is true.
+- A tracker keeps no time off for a closed period, and no change of goal whose last period has closed.
 - Nothing overflows, and the package's one panic is for a count that passes 2^63 - 1.
 - No count above 2^62 is read back. Within that limit, turning a tracker into its saved fields and back loses nothing, and is never refused. Those fields come back the same through JSON and bytes (saving.stet).
 
 ## What's checked at run time
-Reading a saved tracker refuses a missing field other than `skip_every` and `max_skips`, a number that's out of range, more skips than `max_skips` once the gap is paid for, a gap that's wider than `max_skips`, counts that contradict each other, and activity outside the open periods. It can't tell whether the numbers were really earned.
+Reading a saved tracker refuses a missing field other than `skip_every`, `max_skips` and `schedule`, a number that's out of range, more skips than `max_skips` once the gap is paid for, a gap that's wider than `max_skips`, counts that contradict each other, activity outside the open periods or above its period's quota, and a schedule that's out of order or has a part that concerns only closed periods. It can't tell whether the numbers were really earned.
 
 ## What's only tested
 - The whole trip from a tracker to JSON or bytes and back, whose two halves are proved separately.
-- That the first release's saves are still read, and that a missing or misspelled field is refused (tests/saving.tests).
-- The wording of refusals.
+- That earlier releases' saves are still read, and that a missing or misspelled field is refused (tests/saving.tests).
+- That no call takes longer for a long booking or a distant change (tests/schedule.tests and test/large_schedule.stet).
+- The wording of refusals, and which reason is given when two apply.
 - That definition.stet means what "Rules" says above, such as when a skip is earned. The tests compare every field with a slow model that's written separately (tests/model.tests).
