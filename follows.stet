@@ -226,7 +226,7 @@ internal proof fn next_due_is_right(tracker: Tracker, plan: Plan, history: [Acti
 
 // A tracker's open periods give the same standing at any point as its history does.
 proof fn standing_is_right(tracker: Tracker, plan: Plan, history: [Activity], period: Int) {
-  require tracker.follows(plan, history), period >= tracker.first_open()
+  require tracker.follows(plan, history), tracker.first_open() <= period <= Int.max_value()
 
   spec now = tracker.now
   spec standing = standing_before(plan, history, now, period)
