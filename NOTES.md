@@ -2,7 +2,7 @@
 
 ## Open questions
 Each has the answer that the package gives today.
-- **Should `tracker.rules` follow a change of goal?** It doesn't. It stays what the tracker started with, so it's still the right thing to rebuild from a log with, and `scheduled` gives a period's own quota. The price is that a save keeps the starting quota and pattern after their last period has closed.
+- **May a change from today raise the quota above what a met period has?** It's refused, with `:already_begun`, as it was before. With 20 of 20 read, a quota of 30 from today would take today out of the streak, which rule 9 forbids. Counting today as met anyway would break rule 11. The price is that order matters to what's accepted: the same change is taken before the 20 is reported, and a lower quota that today has met can't be put back until tomorrow. To allow it, rule 9 needs an exception.
 
 ## Rules that must always hold
 1. A period that's still open never breaks my streak.
@@ -16,13 +16,17 @@ Each has the answer that the package gives today.
 9. Booking, cancelling or changing my goal never alters what a closed period counted for, and the call never lowers my streak or my record.
 10. A period of time off is never a miss and never spends a skip.
 11. With the same skip settings, allowance and current period, my status depends only on each period's total, its quota and whether it's rest. When and in what order I reported, booked or changed things makes no difference.
+12. A change that starts today leaves every earlier period with the quota and kind that it had, also when I report its activity afterwards.
 
 ## Other rules
+- A change of goal may start in the current period or a later one, but not in an earlier one, even if that's open. All that's recorded in the current period counts toward its new quota, including what was over the old one.
+- A save from a release that had no changes from today holds no more than the quota for its current period, so only that much counts toward a higher one.
+- `tracker.rules` stays what the tracker started with, so a save keeps that quota and pattern after their last period has closed.
 - A period is open for as long as activity can be reported for it, so through the allowance too. The streak and the record can be revised when one closes short.
-- A skip shows as earned or spent once no earlier work period is both open and short. No report and no passing of time takes that back. Booking time off over the met period that paid for a gap does put its skips back in hand, with the gap unpaid.
+- A skip shows as earned or spent once no earlier work period is both open and short. No report and no passing of time takes that back. Making rest of the met period that paid for a gap, by time off or by a new pattern from today, does put its skips back in hand, with the gap unpaid.
 - A new tracker takes late activity for periods before its first one, within the allowance. Those are open and short, so its first skips wait until they've closed, been met or been booked off. With `allowance: 7` and `skip_every: 2`, a perfect first week shows no skips, and the eighth day shows 4.
 - Meeting the quota in a rest period adds to the streak, but doesn't end a gap. If the gap then grows too wide, the streak ends with the skips kept, and the rest period still counts toward the record.
-- So booking time off over a met period joins the gaps on either side of it, and the skips then have to cover both together.
+- So making rest of a met period joins the gaps on either side of it, and the skips then have to cover both together. A new pattern that makes work of today's met rest period has it pay for the gap.
 - A skip that a rest period earns while the hand is full and a gap is unpaid waits for the room that paying will make. Until then it isn't in `skips` and covers no miss, and it's forfeited if the streak ends first.
 - When a streak breaks, its skips stay in hand for the next one. Progress toward the next skip starts again.
 - A skipped period adds nothing to the streak.
