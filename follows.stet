@@ -7,16 +7,17 @@ part of streaks
 internal spec fn Tracker.follows(self, plan: Plan, history: [Activity]) -> Bool {
   agree_from(@plan(), plan, @first_open())
     and @closed.standing() == standing_before(plan, history, @now, @first_open())
-    and sums_up(@open, plan, history, from: @first_open())
+    and sums_up(@open, plan, history, @now, from: @first_open())
 }
 
 // What the tracker still has of its plan.
 internal spec fn Tracker.plan(self) -> Plan { @schedule.plan(@rules) }
 
-spec fn sums_up(progress: Progress, plan: Plan, history: [Activity], from: Int) -> Bool {
+spec fn sums_up(progress: Progress, plan: Plan, history: [Activity], now: Int, from: Int) -> Bool {
   every period: Int {
     if period >= from {
-      (progress.get(period) else 0) == min(total_of(history, period), quota_in(plan, period))
+      most = if period < now { quota_in(plan, period) } else { Int.max_value() }
+      (progress.get(period) else 0) == min(total_of(history, period), most)
     }
   }
 }
@@ -67,7 +68,7 @@ proof fn totals_carry_on(
   middle: Int,
   to: Int,
 ) {
-  require sums_up(progress, plan, history, from: middle), agree_from(kept, plan, middle)
+  require sums_up(progress, plan, history, then, from: middle), agree_from(kept, plan, middle)
   require then <= now and middle <= to <= Int.max_value() + 1
   require Int.min_value() <= middle <= max(then - plan.rules.allowance, Int.min_value())
 

@@ -97,8 +97,8 @@ WentBack is Shown {
   fn text(self) -> Text { "can't go back from period {@now} to {@to}" }
 }
 
-// The total for each period that has activity. A total stops at its period's quota, so it can't
-// overflow. More would change nothing, since the quota is fixed once the period has begun.
+// The total for each period that has activity. A total stops at the highest quota that its period
+// could have, since more would change nothing. So it can't overflow.
 type Progress = Map<Int, NonNegative>
 
 // Follows one streak.
@@ -114,7 +114,8 @@ pub type Tracker {
   schedule: Schedule,
 }
   claim every period, total in @open {
-    @now - @rules.allowance <= period <= @now and total <= quota_in(@schedule.plan(@rules), period)
+    @now - @rules.allowance <= period <= @now
+      and (period == @now or total <= quota_in(@schedule.plan(@rules), period))
   }
   claim if @rules.max_skips is some(most) {
     @closed.gap <= most and @closed.skips - @closed.gap <= most
@@ -201,11 +202,11 @@ fn Tracker.from_log(
 
   var progress = Progress()
   for at, activity in history {
-    invariant sums_up(progress, schedule.plan(rules), history[..at], from: Int.min_value())
+    invariant sums_up(progress, schedule.plan(rules), history[..at], now, from: Int.min_value())
     invariant every period, _ in progress { period <= now }
 
     if refusal(activity, Int.min_value(), now) is some(reason) { fail reason }
-    add_progress(edit progress, activity, schedule.quota(rules, activity.period))
+    add_progress(edit progress, activity, highest_quota(rules, schedule, now, activity.period))
   }
 
   first_open = rules.first_open(now)
@@ -215,7 +216,7 @@ fn Tracker.from_log(
   schedule.forget_before(first_open)
   prove agree_from(schedule.plan(rules), whole, first_open)
   prove every period, total in progress {
-    first_open <= period <= now and total <= quota_in(whole, period)
+    first_open <= period <= now and (period == now or total <= quota_in(whole, period))
   }
 
   Tracker { rules, now, closed, open: progress, schedule }
@@ -253,7 +254,7 @@ pub fn Tracker.record(edit self, activity: Activity) fails Refusal {
   }
 
   if refusal(activity, @first_open(), @now) is some(reason) { fail reason }
-  add_progress(edit @open, activity, @quota(activity.period))
+  add_progress(edit @open, activity, highest_quota(@rules, @schedule, @now, activity.period))
   prove every plan: Plan, history: List<Activity> {
     if (old self).follows(plan, history) { @follows(plan, history + [activity]) }
   } by {
@@ -276,6 +277,10 @@ pub fn Tracker.advance(edit self, to: Int) fails WentBack {
   first_open = @rules.first_open(to)
   @closed = close_periods(@rules, @schedule, @closed, @open, @first_open(), first_open)
   @open.retain((period, _) => period >= first_open)
+  if edit @open.get(@now) is some(total) {
+    total = min(total, highest_quota(@rules, @schedule, to, @now))
+  }
+
   @schedule.forget_before(first_open)
   @now = to
   prove every plan: Plan, history: List<Activity> {
@@ -358,7 +363,7 @@ fn Tracker.quota(self, period: Int) -> Positive {
 fn Tracker.is_rest(self, period: Int) -> Bool { @schedule.is_rest(@rules, period) }
 
 fn Tracker.shortfall(self, period: Int) -> NonNegative {
-  if @is_rest(period) { 0 } else { @quota(period) - total_in(@open, period) }
+  if @is_rest(period) { 0 } else { max(@quota(period) - total_in(@open, period), 0) }
 }
 
 // Where a walk through the periods came to one that's short, if it did, and the tally up to there.
@@ -457,11 +462,16 @@ fn refusal(activity: Activity, first_open: Int, now: Int) -> Refusal? {
 
 fn total_in(progress: Progress, period: Int) -> NonNegative { progress.get(period) else 0 }
 
-fn add_progress(edit progress: Progress, activity: Activity, quota: Positive) {
+// A past period's quota is fixed, but the current one's can still be changed to anything.
+fn highest_quota(rules: Rules, schedule: Schedule, now: Int, period: Int) -> Positive {
+  if period < now { schedule.quota(rules, period) } else { Int.max_value() }
+}
+
+fn add_progress(edit progress: Progress, activity: Activity, most: Positive) {
   require activity.amount >= 0
 
   total = total_in(progress, activity.period)
-  progress[activity.period] = total + min(activity.amount, quota - total)
+  progress[activity.period] = total + min(activity.amount, most - total)
 }
 
 // Adds the periods in from..to to a tally. It steps from one met period to the next, so a long

@@ -55,6 +55,19 @@ test "a saved tracker that contradicts itself is refused" {
   expect json.decode<Tracker>(saved.replace(good, bad)) fails json.Error { .. }
 }
 
+test "a save keeps what's over the quota, until that period has passed" {
+  var tracker = sample()
+  tracker.record(Activity { period: 4, amount: 9 })
+  tracker.record(Activity { period: 5, amount: 9 })
+  tracker.advance(to: 5)
+  expect json.encode(tracker) == saved.replace("[4,3]", "[4,5],[5,9]")
+  expect json.decode_strict<Tracker>(json.encode(tracker)) == tracker
+  expect bytes.try_decode<Tracker>(bytes.encode(tracker)) == tracker
+
+  tracker.advance(to: 6)
+  expect json.encode(tracker).contains(`"open":[[5,5]]`)
+}
+
 test "a saved tracker with an empty tally is refused" {
   emptied = saved.replace(`{"streak":2,"longest":2,"skips":1,"gap":1}`, "\{}")
   expect json.decode<Tracker>(emptied) fails json.Error { path: "closed.streak", .. }
