@@ -79,10 +79,13 @@ pub fn Tracker.cancel_time_off(edit self, range: TimeOff) fails ScheduleRefusal 
   @schedule.time_off.remove(range)
 }
 
-// Sets the quota and the pattern from a future period on, until the next change starts. It replaces
-// any change for the same period.
+// Sets the quota and the pattern from the current period or a future one, until the next change
+// starts. It replaces any change for the same period. Once the current period is met, a quota that
+// it falls short of is refused, since that would lower the streak.
 pub fn Tracker.change_goal(edit self, change: GoalChange) fails ScheduleRefusal {
-  claim succeeds == (@now < change.from)
+  spec total = total_in(old @open, old @now)
+  spec would_fall_short = quota_in((old self).plan(), old @now) <= total < change.quota
+  claim succeeds == (@now < change.from or (@now == change.from and not would_fall_short))
   claim if fails reason { reason == :already_begun(change.from, @now) }
   claim if fails { identical(self, old self) } else { @has_only_rescheduled(old self) }
   claim every plan: Plan, history: List<Activity> {
@@ -91,9 +94,13 @@ pub fn Tracker.change_goal(edit self, change: GoalChange) fails ScheduleRefusal 
     follows_new_plan(old self, self, plan, plan.changing(change), history)
   }
 
-  if change.from <= @now { fail :already_begun(change.from, @now) }
+  lowers_streak = change.from == @now and @quota(@now) <= total_in(@open, @now) < change.quota
+  if change.from < @now or lowers_streak { fail :already_begun(change.from, @now) }
 
   @schedule.goals.put(change)
+
+  // With no allowance, the goal that a change from today ends has only closed periods left.
+  @schedule.goals.forget_before(@first_open())
 }
 
 fn refuse_backward(range: TimeOff) fails ScheduleRefusal {

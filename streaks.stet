@@ -37,7 +37,7 @@ pub data Activity is Json, Bytes { period: Int, amount: Int = 1 }
 // The standing so far. `current` and `longest` pass over open periods that are short of the quota,
 // so they can be revised when one of those closes. `skips` and `gap` stop at the first open work
 // period that's short, so no report and no passing of time takes back a skip that's shown as earned
-// or spent. Only booking off the period that paid for a gap puts its skips back in hand.
+// or spent. Only making rest of the period that paid for a gap puts its skips back in hand.
 pub data Status is Json {
   // The met periods in the current streak.
   current: NonNegative,

@@ -252,11 +252,15 @@ fn revise_both(edit tracker: Tracker, edit model: Model, revision: Revision) {
     }
     :change(lead, extra_quota, pattern) => {
       change = GoalChange { from: model.now + lead, quota: 1 + extra_quota, pattern }
-      if lead <= 0 {
+      var changed = copy model
+      changed.changes[change.from] = change
+
+      // No change may lower the streak.
+      if lead < 0 or changed.count(model.now).current < model.count(model.now).current {
         expect tracker.change_goal(change) fails _
       } else {
         tracker.change_goal(change)
-        model.changes[change.from] = change
+        model = changed
       }
     }
   }
@@ -277,6 +281,36 @@ test "a tracker agrees with the model as its schedule changes" (small: SmallRule
   time_off = model.time_off.map(period => TimeOff { first: period, last: period })
   changes = model.changes.values()
   expect Tracker.from_scheduled_history(rules, model.log, time_off, changes, model.now) == tracker
+}
+
+test "every change from today agrees with the model, whatever is recorded before and after it" {
+  rules = Rules {
+    quota: 2,
+    pattern: if each(false, true) { [:work, :work, :rest] } else { [] },
+    skip_every: 1,
+    max_skips: each(1, 2),
+    allowance: each(0, 1),
+  }
+
+  var start = Tracker(rules, now: 0), start_model = Model { rules, now: 0 }
+  take_step(edit start, edit start_model, :keep_up(0))
+  take_step(edit start, edit start_model, :advance(each(0, 1, 2)))
+  take_step(edit start, edit start_model, :record(0, each(0..=4)))
+
+  // These are each quota from 1 to 3, for work and for rest.
+  changes: List<Revision> =
+    List.filled_by(6, i => :change(0, i % 3, if i < 3 { [] } else { [:rest] }))
+  for first in changes {
+    for second in changes {
+      var tracker = copy start, model = copy start_model
+      revise_both(edit tracker, edit model, first)
+      revise_both(edit tracker, edit model, second)
+      expect_to_read_back(tracker)
+      for step in [Step.record(1, 2), :record(0, 1), :advance(1), :record(1, 1), :advance(1)] {
+        take_step(edit tracker, edit model, step)
+      }
+    }
+  }
 }
 
 test "every calendar of six periods agrees with the model, with any time off booked late" {

@@ -190,3 +190,13 @@ test "a save from before there were schedules can be given one" {
   expect back.status().current == 1
   expect back.status().next_due == Due { period: 3, amount: 30, can_skip: false }
 }
+
+test "a save from before a goal could start today takes such a change" {
+  var tracker = json.decode_strict<Tracker>(with_schedule)
+  hex = "8597172f27ea6546b22bbb62040385be712d7af77d148603db0201e063c0f889c0f889c02ad705824661e27e"
+    + "a203b815148603db0660020961c02ad707a202c090f8bb040608090584901a9c3abb4bd86901020201"
+  expect bytes.try_decode<Tracker>(codec.from_hex(hex) else panic("it's hex")) == tracker
+
+  tracker.change_goal(GoalChange { from: 5, quota: 3, pattern: [] })
+  expect [4, 5, 6].filter_map(period => tracker.scheduled(period)?.quota) == [5, 3, 2]
+}
