@@ -131,7 +131,8 @@ internal proof fn same_past(
   plans_replay_alike(a, b, blank(), met, edge, Int.min_value(), to)
 }
 
-// A tracker keeps up with a change of plan that leaves the closed periods alone.
+// A tracker keeps up with a change of plan that leaves the closed periods, and every past period's
+// quota, alone.
 proof fn follows_new_plan(
   before: Tracker,
   after: Tracker,
@@ -142,7 +143,7 @@ proof fn follows_new_plan(
   require before.follows(plan, history), after.has_only_rescheduled(before)
   require agree_from(after.plan(), next, before.first_open())
   require every period in Int.min_value()..before.first_open() { ask_alike(plan, next, period) }
-  require every period in Int.min_value()..=before.now {
+  require every period in Int.min_value()..before.now {
     quota_in(plan, period) == quota_in(next, period)
   }
 

@@ -2,8 +2,8 @@
 // package's users can't import it.
 
 import ./definition {
-  Plan, ask_alike, blank, count_met, have_same_settings, is_due, is_off, met_by, needed_by, plan_of,
-  quota_in, rests_in, settled_until, standing_before, total_of, work_count,
+  Plan, ask_alike, blank, count_met, have_same_settings, is_due, is_off, met_by, needed_by, on_met,
+  pattern_rests, plan_of, quota_in, rests_in, settled_until, standing_before, total_of, work_count,
 }
 import ./lemmas {
   closing_is_harmless, idle_stretch, misses_stay_in_the_gap, more_rest_only_holds_the_gap,
@@ -11,8 +11,8 @@ import ./lemmas {
   replays_agree,
 }
 import ./streaks {
-  Activity, GoalChange, Refusal, Rules, ScheduleRefusal, Status, TimeOff, Tracker,
-  next_due_is_right, same_past, status_is_right,
+  Activity, GoalChange, Refusal, Rules, ScheduleRefusal, Scheduled, ScheduledKind, Status, TimeOff,
+  Tracker, next_due_is_right, same_past, scheduled_is_right, status_is_right,
 }
 
 pub type Revision = book(TimeOff) | cancel(TimeOff) | change(GoalChange)
@@ -48,15 +48,22 @@ pub fn Run.revised(self, revision: Revision) -> Run fails ScheduleRefusal {
     result.taken == @taken and result.tracker.has_only_rescheduled(@tracker)
   }
 
-  // All that can happen to a period that has begun is that an open one is booked off.
+  // All that can happen to a period that has begun is that an open one is booked off, or that the
+  // current one gets a goal that starts in it.
+  spec last_kept = if starts_in(revision, @tracker.now) { @tracker.now - 1 } else { @tracker.now }
   claim if succeeds {
-    every period in Int.min_value()..=@tracker.now {
+    every period in Int.min_value()..=last_kept {
       quota_in(result.plan, period) == quota_in(@plan, period)
         and rests_in(result.plan, period)
           == (rests_in(@plan, period)
             or (revision is :book(range)
               and @tracker.first_open() <= range.first <= period <= range.last))
     }
+  }
+
+  // A current period that's met stays met.
+  claim if succeeds and met_by(@plan, @taken).has(@tracker.now) {
+    met_by(result.plan, @taken).has(@tracker.now)
   }
 
   var tracker = copy @tracker
@@ -71,9 +78,16 @@ pub fn Run.revised(self, revision: Revision) -> Run fails ScheduleRefusal {
     }
     :change(change) => {
       tracker.change_goal(change)
+      prove quota_in(@plan.changing(change), tracker.now)
+        == if change.from == tracker.now { change.quota } else { quota_in(@plan, tracker.now) }
+      prove quota_in(@plan, tracker.now) == quota_in(@tracker.plan(), tracker.now)
       Run { tracker, plan: proof_only(@plan.changing(change)), taken: copy @taken }
     }
   }
+}
+
+spec fn starts_in(revision: Revision, period: Int) -> Bool {
+  revision is :change(change) and change.from == period
 }
 
 fn Run.after_call(self, call: Call) -> Run {
@@ -390,9 +404,10 @@ pub fn the_skips_cover_every_miss(run: Run, from: Int) -> ProofOnly<Bool> {
   proof_only(if is_unpaid { is_covered } else { true })
 }
 
-// Changing the schedule leaves the streak and the record as they were. Only a booking can touch the
-// skips, and they fall only if it lets a met work period pay for the whole gap that there already
-// was.
+// Changing the schedule never lowers the streak or the record. They stay as they were, unless a
+// goal from today has today newly met, which adds one to the streak. Only that kind of change or a
+// booking can touch the skips, and they fall only if it lets a met work period pay for the whole
+// gap that there already was.
 pub fn revising_is_safe(run: Run, revision: Revision) -> ProofOnly<Bool> {
   claim result
 
@@ -400,10 +415,14 @@ pub fn revising_is_safe(run: Run, revision: Revision) -> ProofOnly<Bool> {
   before = run.tracker.status()
   after = later.tracker.status()
   spec now = run.tracker.now
-  spec is_safe = after.current == before.current
-    and after.longest == before.longest
+  spec is_from_today = starts_in(revision, now)
+  spec is_newly_met = is_from_today
+    and quota_in(later.plan, now) <= total_of(run.taken, now) < quota_in(run.plan, now)
+  spec is_safe = after.current == before.current + (if is_newly_met { 1 } else { 0 })
+    and after.longest
+      == (if is_newly_met { max(before.longest, after.current) } else { before.longest })
     and after.confirmed_longest == before.confirmed_longest
-    and (revision is :book(_) or after.standing() == before.standing())
+    and (revision is :book(_) or is_from_today or after.standing() == before.standing())
     and if after.skips < before.skips {
       paid_for_whole_gap(before, after, misses: before.gap)
         and has_gap_ended(later.plan, run.taken, now)
@@ -426,6 +445,24 @@ pub fn revising_is_safe(run: Run, revision: Revision) -> ProofOnly<Bool> {
       more_rest_only_holds_the_gap(run.plan, later.plan, met, edge, dawn, now + 1)
       open_periods_cost_only_the_gap(later.plan, met, edge, dawn, settled, settled_later)
       open_periods_cost_only_the_gap(later.plan, met, edge, dawn, settled, now + 1)
+    } else if is_from_today {
+      // Nothing differs before today, so the skips are counted as far as before, or as far as
+      // today.
+      prove min(settled_later, now) == min(settled, now)
+      same_past(run.plan, run.taken, later.plan, run.taken, now, min(settled, now))
+      same_past(run.plan, run.taken, later.plan, run.taken, now, now)
+      past = standing_before(run.plan, run.taken, now, now)
+      prove standing_before(run.plan, run.taken, now, now + 1)
+        == if met_by(run.plan, run.taken).has(now) {
+          on_met(run.plan.rules, past, rests_in(run.plan, now))
+        } else {
+          past
+        }
+
+      prove standing_before(later.plan, run.taken, now, now + 1)
+        == if met.has(now) { on_met(run.plan.rules, past, rests_in(later.plan, now)) } else { past }
+      prove after.current == before.current + (if is_newly_met { 1 } else { 0 })
+      prove after.confirmed_longest == before.confirmed_longest
     } else {
       prove settled_later == settled
       same_past(run.plan, run.taken, later.plan, run.taken, now, settled)
@@ -434,6 +471,70 @@ pub fn revising_is_safe(run: Run, revision: Revision) -> ProofOnly<Bool> {
   }
 
   proof_only(is_safe)
+}
+
+// A change from today is taken unless today is met and would fall short of it. Today then has its
+// quota and pattern, any time off stays, and all that was ever recorded for today counts.
+pub fn a_goal_can_start_today(run: Run, change: GoalChange) -> ProofOnly<Bool> {
+  claim result
+
+  Run { tracker, taken, .. } = run
+  spec plan: Plan = run.plan
+  now = tracker.now
+  if change.from != now { return proof_only(true) }
+
+  spec total = total_of(taken, now)
+  spec would_fall_short = quota_in(plan, now) <= total < change.quota
+  var later = copy tracker
+  later.change_goal(change) catch _ { return proof_only(would_fall_short) }
+  today = later.scheduled(now) else return proof_only(false)
+  needed = later.status().needed
+  spec kind: ScheduledKind = if is_off(plan.leave, now) {
+    :time_off
+  } else if pattern_rests(change.pattern, now) {
+    :rest
+  } else {
+    :work
+  }
+
+  proof status_is_right(later, plan.changing(change), taken)
+  proof scheduled_is_right(later, plan.changing(change), taken)
+  prove quota_in(plan.changing(change), now) == change.quota
+  prove rests_in(plan.changing(change), now) == (kind != :work)
+  proof_only(
+    not would_fall_short
+      and today == Scheduled { quota: change.quota, kind }
+      and needed == if kind == :work { max(change.quota - total, 0) } else { 0 }
+  )
+}
+
+// Before a new goal starts, it makes no difference to a period's quota, its kind or what it needs,
+// even once activity has been reported for it.
+pub fn earlier_periods_keep_their_goal(
+  run: Run,
+  change: GoalChange,
+  activity: Activity,
+) -> ProofOnly<Bool> {
+  claim result
+
+  var kept = copy run.tracker, changed = copy run.tracker
+  changed.change_goal(change) catch _ { return proof_only(true) }
+  spec was_alike = are_alike_before(kept, changed, change.from)
+
+  // The change makes no difference to whether the report is taken, either.
+  kept.record(activity) catch _ {
+    changed.record(activity) catch _ { return proof_only(was_alike) }
+    return proof_only(false)
+  }
+
+  changed.record(activity) catch _ { return proof_only(false) }
+  proof_only(was_alike and are_alike_before(kept, changed, change.from))
+}
+
+spec fn are_alike_before(a: Tracker, b: Tracker, end: Int) -> Bool {
+  every period in Int.min_value()..end {
+    a.scheduled(period) == b.scheduled(period) and a.needed_in(period) == b.needed_in(period)
+  }
 }
 
 // Changing the schedule alters neither what a closed period asked for, nor the standing after it.

@@ -91,6 +91,11 @@ pub fn Tracker.change_goal(edit self, change: GoalChange) fails ScheduleRefusal 
   claim every plan: Plan, history: List<Activity> {
     if succeeds and (old self).follows(plan, history) { @follows(plan.changing(change), history) }
   } by {
+    prove agree_from(@plan(), plan.changing(change), @first_open())
+    prove every period in Int.min_value()..change.from {
+      ask_alike(plan, plan.changing(change), period)
+    }
+
     follows_new_plan(old self, self, plan, plan.changing(change), history)
   }
 
@@ -100,7 +105,7 @@ pub fn Tracker.change_goal(edit self, change: GoalChange) fails ScheduleRefusal 
   @schedule.goals.put(change)
 
   // With no allowance, the goal that a change from today ends has only closed periods left.
-  @schedule.goals.forget_before(@first_open())
+  @schedule.goals.forget_before(@rules.first_open(@now))
 }
 
 fn refuse_backward(range: TimeOff) fails ScheduleRefusal {
