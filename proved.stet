@@ -78,9 +78,10 @@ pub fn Run.revised(self, revision: Revision) -> Run fails ScheduleRefusal {
     }
     :change(change) => {
       tracker.change_goal(change)
+
+      // Today's quota changes only if the change starts today.
       prove quota_in(@plan.changing(change), tracker.now)
         == if change.from == tracker.now { change.quota } else { quota_in(@plan, tracker.now) }
-      prove quota_in(@plan, tracker.now) == quota_in(@tracker.plan(), tracker.now)
       Run { tracker, plan: proof_only(@plan.changing(change)), taken: copy @taken }
     }
   }

@@ -45,6 +45,7 @@ internal fn Schedule.work_between(self, rules: Rules, from: Int, to: Int) -> i12
 
   var count: i128 = 0, next = from
   while next < to {
+    // The periods before `next` have been counted.
     invariant from <= next <= to and count == work_count(@plan(rules), from, next)
     decreases to - next
 

@@ -91,7 +91,7 @@ pub fn Tracker.change_goal(edit self, change: GoalChange) fails ScheduleRefusal 
   claim every plan: Plan, history: List<Activity> {
     if succeeds and (old self).follows(plan, history) { @follows(plan.changing(change), history) }
   } by {
-    prove agree_from(@plan(), plan.changing(change), @first_open())
+    // A change leaves the periods before its first alone.
     prove every period in Int.min_value()..change.from {
       ask_alike(plan, plan.changing(change), period)
     }
