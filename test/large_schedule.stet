@@ -20,13 +20,25 @@ fn main() {
   if past.status().current != rounds { panic("the streak runs through every round") }
   if json.encode(past).size > 300 { panic("a save drops the closed rounds") }
 
-  all_open =
+  var all_open =
     Tracker.from_scheduled_history(Rules { allowance: end }, history, time_off, changes, now: end)
   if all_open.status().next_due?.period != end { panic("no open round is short") }
   if json.decode_strict<Tracker>(json.encode(all_open)) != all_open { panic("it reads back") }
+
+  all_open.record(Activity { period: end, amount: rounds })
+  for quota in 1..=rounds {
+    all_open.change_goal(GoalChange { from: end, quota, pattern: [] })
+  }
+
+  if all_open.status().current != rounds + 1 { panic("today meets each of its new goals") }
 
   var future = Tracker.from_scheduled_history(Rules {}, [], time_off, changes, now: 0)
   if bytes.try_decode<Tracker>(bytes.encode(future)) != future { panic("it reads back") }
   future.book_time_off(TimeOff { first: 0, last: end - 1 })
   if future.status().next_due?.period != end { panic("nothing is due in any round") }
+
+  future.advance(to: 1)
+  future.change_goal(GoalChange { from: 1, quota: 3, pattern: [] })
+  if future.scheduled(round_size)?.quota != 2 { panic("a change from today keeps the later ones") }
+  if bytes.try_decode<Tracker>(bytes.encode(future)) != future { panic("it reads back") }
 }
