@@ -54,6 +54,8 @@ tracker.change_goal(GoalChange { from: 21, quota: 30, pattern: rules.pattern })
 - Time off is rest, whatever the pattern says. It can be booked late, within the allowance.
 - Its activity stays. A met period becomes a met rest period, so a gap that it had paid for waits for the next met work period.
 - A goal holds until the next change starts. Changes may be made in any order, and a second for the same period replaces the first. Every pattern has its first item at period 0.
+- A change may start in the current period, which is then judged by the new quota and pattern. All that's recorded in it counts, even what was over the old quota.
+- A change never lowers the streak. So once the current period is met, a quota above its total is refused with `:already_begun`. Start that change from the next period.
 - Each period is judged by its own goal, even if it's reported after another has started. The streak, the record, the skips, a gap and time off all carry over.
 - `tracker.rules` stays what the tracker started with, so ask `scheduled` about a period.
 
@@ -67,7 +69,7 @@ tracker.change_goal(GoalChange { from: 21, quota: 30, pattern: rules.pattern })
 | `record(activity)` | Adds an amount to an open period, or fails with `:too_late`, `:too_early` or `:negative_amount`. |
 | `book_time_off(range)` | Makes open or future periods rest, or fails with `:too_late` or `:backward`. Bookings may overlap or repeat. |
 | `cancel_time_off(range)` | Has future periods follow their pattern again, or fails with `:already_begun` or `:backward`. It may cover part of a booking, several or none. |
-| `change_goal(change)` | Sets the quota and the pattern from a future period, or fails with `:already_begun`. |
+| `change_goal(change)` | Sets the quota and the pattern from the current period or a future one. It fails with `:already_begun` for an earlier period, or if the current one is met and would fall short. |
 | `status()` | Returns the fields below. |
 | `needed_in(period)` | Returns what a period still needs, or none if it's closed. |
 | `scheduled(period)` | Returns a period's `quota` and its `kind`, which is `:work`, `:rest` or `:time_off`, or none if it's closed. Time off wins over rest. |
@@ -87,7 +89,7 @@ tracker.change_goal(GoalChange { from: 21, quota: 30, pattern: rules.pattern })
 
 To save a tracker, use `json.encode` or `bytes.encode`. Read it back with `json.decode_strict` or `bytes.try_decode`. Plain `json.decode` skips names that it doesn't know, so it takes a misspelled `skip_every`, `max_skips` or `schedule` for none. Read `Rules` and `Activity` strictly too, or a misspelled field gets its default. A saved tracker holds only its rules, a tally, the open periods and the schedule from those on, so its size doesn't grow with its history.
 
-Saves from before there were schedules are still read. A release from before then refuses any bytes that this one writes. It reads the JSON of a tracker with no schedule, but refuses a schedule if it reads strictly, and otherwise drops it.
+Earlier releases' saves are still read. They kept no more than the quota for the current period, so only that much counts toward a higher one. In turn, those releases refuse a save whose current period is over its quota, in either form. One from before there were schedules also refuses any bytes that this one writes. In JSON it refuses a schedule if it reads strictly, and otherwise drops it.
 
 Calls take longer with a longer pattern, more open periods that have activity, or more bookings and changes that haven't closed. They don't with a longer jump, a longer booking or a change that's further away.
 
@@ -101,7 +103,9 @@ These hold for all rules, and for any series of calls on a tracker that's new or
 - A streak never carries on across more misses than there are skips in hand. Every miss since the streak's last met work period is in `gap`, whatever was done in the rest periods among them.
 - The whole status, with `next_due`, depends only on the skip settings, the allowance, the current period, and each period's total, its quota and whether it's rest. So it makes no difference when or in what order things were reported, booked or changed.
 - With no more activity and no change to the schedule, the streak is whole for as long as the `next_due` period is open. It survives that period closing exactly when `can_skip` says so.
-- Booking, canceling or changing the goal leaves the streak, the record and what each closed period counted for as they were. Only a booking can change `skips` or `gap`.
+- Booking, canceling or changing the goal leaves what each closed period counted for as it was, and never lowers the streak or the record. Those move only if a change from the current period has it newly met, which adds one to the streak. Only a booking or a change from the current period can change `skips` or `gap`.
+- A change from the current period is taken unless that period is met and would fall short. It then has the new quota and pattern, stays time off if it was, and needs only what all its activity leaves to do.
+- A change leaves every period before its first with the quota, the kind and the needed amount that it would have had, also once activity is reported for it.
 - Time off is never due. It costs nothing when it closes, and activity in it spends no skip.
 
 **The numbers and the calls:**
@@ -113,7 +117,7 @@ These hold for all rules, and for any series of calls on a tracker that's new or
 - No count above 2^62 is read back. Within that limit, turning a tracker into its saved fields and back loses nothing, and is never refused. Those fields come back the same through JSON and bytes (saving.stet).
 
 ## What's checked at run time
-Reading a saved tracker refuses a missing field other than `skip_every`, `max_skips` and `schedule`, a number that's out of range, more skips than `max_skips` once the gap is paid for, a gap that's wider than `max_skips`, counts that contradict each other, activity outside the open periods or above its period's quota, and a schedule that's out of order or has a part that concerns only closed periods. It can't tell whether the numbers were really earned.
+Reading a saved tracker refuses a missing field other than `skip_every`, `max_skips` and `schedule`, a number that's out of range, more skips than `max_skips` once the gap is paid for, a gap that's wider than `max_skips`, counts that contradict each other, activity outside the open periods or above a past period's quota, and a schedule that's out of order or has a part that concerns only closed periods. It can't tell whether the numbers were really earned.
 
 ## What's only tested
 - The whole trip from a tracker to JSON or bytes and back, whose two halves are proved separately.
