@@ -19,8 +19,6 @@ Each has the answer that the package gives today.
 12. A change that starts today leaves every earlier period with the quota and kind that it had, also when I report its activity afterwards.
 
 ## Other rules
-- A change of goal may start in the current period or a later one, but not in an earlier one, even if that's open. All that's recorded in the current period counts toward its new quota, including what was over the old one.
-- A save from a release that had no changes from today holds no more than the quota for its current period, so only that much counts toward a higher one.
 - `tracker.rules` stays what the tracker started with, so a save keeps that quota and pattern after their last period has closed.
 - A period is open for as long as activity can be reported for it, so through the allowance too. The streak and the record can be revised when one closes short.
 - A skip shows as earned or spent once no earlier work period is both open and short. No report and no passing of time takes that back. Making rest of the met period that paid for a gap, by time off or by a new pattern from today, does put its skips back in hand, with the gap unpaid.
