@@ -94,33 +94,36 @@ Earlier releases' saves are still read. They kept no more than the quota for the
 Calls take longer with a longer pattern, more open periods that have activity, or more bookings and changes that haven't closed. They don't with a longer jump, a longer booking or a change that's further away.
 
 ## What's proved
-These hold for all rules, and for any series of calls on a tracker that's new or built from a log, including calls that change its schedule. Rest includes time off.
+These hold for all rules, and for any series of calls on a tracker that's new or built from a log, including calls that change its schedule. They don't cover a tracker from an earlier release's save, except where they say "any save". Rest includes time off.
 
 **The spec's rules,** as a caller sees them in one status and the next (proved.stet):
-- Time passing changes neither the streak, the record nor the skips, unless a work period closes short. So an open period never breaks a streak, and resting costs nothing.
+- Time passing changes neither the streak, the record nor the skips, unless a work period closes short. So an open period never breaks a streak, and a rest period costs nothing when it closes.
 - Recording activity never lowers the streak or the record. Recording it for a rest period never lowers `skips` or `gap`.
-- `skips` falls only to pay for a whole gap: the skips in hand cover every miss in it, no more than one goes on each, no open period can still widen it, and the streak goes on. A miss cuts the streak if, and only if, the gap outgrows the skips, and then none in hand is lost. This is stated for `record`, for a change to the schedule and for an `advance` by one period. A longer jump ends where its single periods would.
+- Skips are spent only on a whole gap, once no open period can widen it. At most one goes on each miss, and the streak goes on.
+- A miss ends the streak exactly when the gap outgrows the skips, and then none in hand is lost.
+- Advancing many periods at once gives the same status as advancing one at a time.
 - A streak never carries on across more misses than there are skips in hand. Every miss since the streak's last met work period is in `gap`, whatever was done in the rest periods among them.
-- The whole status, with `next_due`, depends only on the skip settings, the allowance, the current period, and each period's total, its quota and whether it's rest. So it makes no difference when or in what order things were reported, booked or changed.
+- The whole status depends only on the skip settings, the allowance, the current period, and each period's total, its quota and whether it's rest. So a late report counts the same as a timely one. Order can still decide which calls are accepted: with a quota of 20, a change to 30 from today is taken before today's 20 is recorded, and refused after.
 - With no more activity and no change to the schedule, the streak is whole for as long as the `next_due` period is open. It survives that period closing exactly when `can_skip` says so.
-- Booking, canceling or changing the goal leaves what each closed period counted for as it was, and never lowers the streak or the record. Those move only if a change from the current period has it newly met, which adds one to the streak. Only a booking or a change from the current period can change `skips` or `gap`.
-- A change from the current period is taken unless that period is met and would fall short. It then has the new quota and pattern, stays time off if it was, and needs only what all its activity leaves to do.
-- A change leaves every period before its first with the quota, the kind and the needed amount that it would have had, also once activity is reported for it.
+- Booking, canceling or changing the goal never alters what a closed period counted for. The call leaves the streak and the record alone, unless a lower quota makes the current period met, which adds one to the streak.
+- Of those calls, only a booking or a change from the current period can alter `skips` or `gap`. That can cost the streak later: making rest of a met period reopens the gap that it paid for, and the next miss adds to that gap.
+- A change from the current period is taken unless that period is met and its total is below the new quota. The period then has the new quota and pattern, and stays time off if it was. All its activity counts toward the new quota.
+- A change makes no difference to an earlier period's quota, its kind or what it needs, even if its activity is reported afterwards.
 - Time off is never due. It costs nothing when it closes, and activity in it spends no skip.
 
 **The numbers and the calls:**
 - Every field of the status, and each period's needed amount, quota and kind, is what you get by reading all the accepted activity, bookings, cancellations and changes one period at a time (definition.stet).
-- `skips` is never more than `max_skips`, and the confirmed record never goes down. Both hold for a tracker that was read back, too.
+- `skips` is never more than `max_skips`, and the confirmed record never goes down. Both hold for a tracker from any save.
 - `record`, `advance` and the three calls that change the schedule refuse exactly what's described above, and a refusal changes nothing. `from_history` refuses just a log with future or negative activity, and `from_scheduled_history` just that or a backward range. The reason that each of them gives is true.
 - A tracker keeps no time off for a closed period, and no change of goal whose last period has closed.
-- Nothing overflows, and the package's one panic is for a count that passes 2^63 - 1.
-- No count above 2^62 is read back. Within that limit, turning a tracker into its saved fields and back loses nothing, and is never refused. Those fields come back the same through JSON and bytes (saving.stet).
+- Nothing overflows, and a call panics only if a count passes 2^63 - 1. Building `Rules` or a `GoalChange` with a number that's out of range still panics in your own code.
+- Turning a tracker into its saved fields and back loses nothing, and is refused only if its record or its skips are above 2^62. Those fields come back the same through `json.try_decode` and `bytes.try_decode` (saving.stet).
 
 ## What's checked at run time
 Reading a saved tracker refuses a missing field other than `skip_every`, `max_skips` and `schedule`, a number that's out of range, more skips than `max_skips` once the gap is paid for, a gap that's wider than `max_skips`, counts that contradict each other, activity outside the open periods or above a past period's quota, and a schedule that's out of order or has a part that concerns only closed periods. It can't tell whether the numbers were really earned.
 
 ## What's only tested
-- The whole trip from a tracker to JSON or bytes and back, whose two halves are proved separately.
+- The whole trip from a tracker to JSON or bytes and back, whose two halves are proved separately, and reading with `json.decode_strict`.
 - That earlier releases' saves are still read, and that a missing or misspelled field is refused (tests/saving.tests).
 - That no call takes longer for a long booking or a distant change (tests/schedule.tests and test/large_schedule.stet).
 - The wording of refusals, and which reason is given when two apply.
