@@ -223,7 +223,12 @@ test "a tracker agrees with the model after each call" (small: SmallRules, steps
 type Lead = Int where -4 <= it <= 5
 type Reach = Int where -1 <= it <= 5
 
-type Revision = book(Lead, Reach) | cancel(Lead, Reach) | change(Lead, Few, Pattern)
+type Revision =
+  | book(Lead, Reach)
+  | cancel(Lead, Reach)
+  | change(Lead, Few, Pattern)
+  | withdraw(Lead)
+
 type Turns = List<(Revision, Step)> where it.size <= 32
 
 fn Model.range(self, lead: Lead, reach: Reach) -> TimeOff {
@@ -263,6 +268,14 @@ fn revise_both(edit tracker: Tracker, edit model: Model, revision: Revision) {
         model = changed
       }
     }
+    :withdraw(lead) => if lead > 0 {
+      from = model.now + lead
+
+      // The only way that there is to take a change back is to replace it with the goal before it.
+      pattern = model.change(from - 1)?.pattern else model.rules.pattern
+      tracker.change_goal(GoalChange { from, quota: model.quota(from - 1), pattern })
+      _ = model.changes.swap_remove(from)
+    }
   }
 
   expect_agreement(tracker, model)
@@ -281,6 +294,38 @@ test "a tracker agrees with the model as its schedule changes" (small: SmallRule
   time_off = model.time_off.map(period => TimeOff { first: period, last: period })
   changes = model.changes.values()
   expect Tracker.from_scheduled_history(rules, model.log, time_off, changes, model.now) == tracker
+}
+
+fn is_change_for(revision: Revision, model: Model, from: Int) -> Bool {
+  revision is :change(lead, _, _) and model.now + lead == from
+}
+
+test "a withdrawn change is as if it had never been made" (
+  small: SmallRules,
+  extra_lead: Few,
+  turns: Turns,
+) {
+  rules = small.rules()
+  from = -4 + extra_lead
+  var tracker = Tracker(rules, now: -5), model = Model { rules, now: -5 }
+  var twin = copy tracker, twin_model = copy model
+  revise_both(edit tracker, edit model, :change(from - model.now, 3, [:rest, :work]))
+  for (revision, step) in turns {
+    if model.now >= from { break }
+    if not is_change_for(revision, model, from) {
+      revise_both(edit twin, edit twin_model, revision)
+    }
+
+    revise_both(edit tracker, edit model, revision)
+
+    var withdrawn = copy tracker, withdrawn_model = copy model
+    revise_both(edit withdrawn, edit withdrawn_model, :withdraw(from - model.now))
+    expect json.encode(withdrawn) == json.encode(twin)
+    expect bytes.encode(withdrawn) == bytes.encode(twin)
+
+    take_step(edit tracker, edit model, step)
+    take_step(edit twin, edit twin_model, step)
+  }
 }
 
 test "every change from today agrees with the model, whatever is recorded before and after it" {
