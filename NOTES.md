@@ -17,6 +17,8 @@ Each has the answer that the package gives today.
 10. A period of time off is never a miss and never spends a skip.
 11. With the same skip settings, allowance and current period, my status depends only on each period's total, its quota and whether it's rest. When and in what order I reported, booked or changed things makes no difference.
 12. A change that starts today leaves every earlier period with the quota and kind that it had, also when I report its activity afterwards.
+13. Once I withdraw a change, every answer is as if I'd never made a change for that period.
+14. Withdrawing never alters an open or closed period, my streak, my record or my skips.
 
 ## Other rules
 - `tracker.rules` stays what the tracker started with, so a save keeps that quota and pattern after their last period has closed.
@@ -33,9 +35,8 @@ Each has the answer that the package gives today.
 - A miss with no streak to protect uses no skip.
 - A skip can't cover the gap just before the period that earns it. The gap is paid for first, which makes room under `max_skips`.
 - A save's `skips` includes any that are waiting for room, so it can be above `max_skips` by as much as its `gap`.
-- `can_skip` goes by the activity and the schedule so far, so a late report or a booking for an earlier period can change it. It counts a skip that will be in hand by then, even if `skips` doesn't show it yet.
+- `can_skip` goes by the activity and the schedule so far, so a late report, or a change to the schedule before the due period, can change it. It counts a skip that will be in hand by then, even if `skips` doesn't show it yet.
 - With no streak, `next_due` is never before the current period. It's none only if no work period is left.
 - A period of time off keeps its goal's quota, which is what it takes to meet it.
 - A range that's backward and also begins too soon is refused as backward.
 - A log's time off is checked before its activity, so a log with both faults is refused for the backward range.
-- A change to the goal that already holds is still a change, so it ends one that's later made for an earlier period.

@@ -50,10 +50,12 @@ Import `TimeOff` and `GoalChange` too. A call that's refused fails with a `Sched
 tracker.book_time_off(TimeOff { first: 7, last: 18 })  // Both ends are included.
 tracker.cancel_time_off(TimeOff { first: 17, last: 18 })
 tracker.change_goal(GoalChange { from: 21, quota: 30, pattern: rules.pattern })
+tracker.withdraw_goal_change(from: 21)
 ```
 - Time off is rest, whatever the pattern says. It can be booked late, within the allowance.
 - Its activity stays. A met period becomes a met rest period, so a gap that it had paid for waits for the next met work period.
 - A goal holds until the next change starts. Changes may be made in any order, and a second for the same period replaces the first. Every pattern has its first item at period 0.
+- A change can be withdrawn until its period begins. The goal before it then holds until the next change starts, and a change that it had replaced doesn't come back. Changing back to the old goal isn't the same: that's still a change, so it ends one that's later made for an earlier period.
 - A change may start in the current period, which is then judged by the new quota and pattern. All that's recorded in it counts, even what was over the old quota.
 - A change never lowers the streak. So once the current period is met, a quota above its total is refused with `:already_begun`. Start that change from the next period.
 - Each period is judged by its own goal, even if it's reported after another has started. The streak, the record, the skips, a gap and time off all carry over.
@@ -64,12 +66,13 @@ tracker.change_goal(GoalChange { from: 21, quota: 30, pattern: rules.pattern })
 |-|-|
 | `Tracker(rules, now)` | Starts with no activity. |
 | `Tracker.from_history(rules, activities, now)` | Starts from a log in any order, as if all of it had been on time. Use it to change the skip settings or the allowance, too. |
-| `Tracker.from_scheduled_history(rules, activities, time_off, goal_changes, now)` | Does the same with a schedule, which may reach into the past. Of two changes for one period, the later in the list wins. Leave out time off that was canceled. A range that ends before it begins fails with `:backward`. |
+| `Tracker.from_scheduled_history(rules, activities, time_off, goal_changes, now)` | Does the same with a schedule, which may reach into the past. Of two changes for one period, the later in the list wins. Leave out time off that was canceled, and changes that were withdrawn along with any that they had replaced. A range that ends before it begins fails with `:backward`. |
 | `advance(to)` | Moves to a period. Call it whenever time may have passed, before you record or read. It fails with `WentBack` for an earlier period. |
 | `record(activity)` | Adds an amount to an open period, or fails with `:too_late`, `:too_early` or `:negative_amount`. |
 | `book_time_off(range)` | Makes open or future periods rest, or fails with `:too_late` or `:backward`. Bookings may overlap or repeat. |
 | `cancel_time_off(range)` | Has future periods follow their pattern again, or fails with `:already_begun` or `:backward`. It may cover part of a booking, several or none. |
 | `change_goal(change)` | Sets the quota and the pattern from the current period or a future one. It fails with `:already_begun` for an earlier period, or if the current one is met and would fall short. |
+| `withdraw_goal_change(from)` | Takes back the change that starts in a future period, and does nothing if there's none. It fails with `:already_begun` for the current period or an earlier one. |
 | `status()` | Returns the fields below. |
 | `needed_in(period)` | Returns what a period still needs, or none if it's closed. |
 | `scheduled(period)` | Returns a period's `quota` and its `kind`, which is `:work`, `:rest` or `:time_off`, or none if it's closed. Time off wins over rest. |

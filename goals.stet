@@ -91,6 +91,12 @@ internal fn Goals.put(edit self, take change: GoalChange) {
   }
 }
 
+// Drops the change that starts in this period, if there is one.
+internal fn Goals.remove(edit self, from: Int) {
+  started = @started_by(from)
+  if started > 0 and @changes[started - 1].from == from { @changes.remove(started - 1) }
+}
+
 // Drops the changes that another has taken over from by this period.
 internal fn Goals.forget_before(edit self, period: Int) {
   claim every later: Int {

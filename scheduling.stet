@@ -108,6 +108,18 @@ pub fn Tracker.change_goal(edit self, change: GoalChange) fails ScheduleRefusal 
   @schedule.goals.forget_before(@rules.first_open(@now))
 }
 
+// Takes back the change of goal that starts in a future period, if there is one. The goal before it
+// then holds until the next change starts. A change that it had replaced doesn't come back.
+pub fn Tracker.withdraw_goal_change(edit self, from: Int) fails ScheduleRefusal {
+  claim succeeds == (@now < from)
+  claim if fails reason { reason == :already_begun(from, @now) }
+  claim if fails { identical(self, old self) } else { @has_only_rescheduled(old self) }
+
+  if from <= @now { fail :already_begun(from, @now) }
+
+  @schedule.goals.remove(from)
+}
+
 fn refuse_backward(range: TimeOff) fails ScheduleRefusal {
   if range.last < range.first { fail :backward(range.first, range.last) }
 }

@@ -155,7 +155,8 @@ pub fn Tracker.from_history(take rules: Rules, history: [Activity], now: Int) ->
 }
 
 // Builds a tracker as `from_history` does, with time off and changes of goal for any periods, past
-// ones too. Of two changes for one period, the later in the list wins.
+// ones too. Of two changes for one period, the later in the list wins. Leave out time off that was
+// canceled, and changes that were withdrawn along with any that they had replaced.
 pub fn Tracker.from_scheduled_history(
   take rules: Rules,
   history: [Activity],

@@ -41,4 +41,8 @@ fn main() {
   future.change_goal(GoalChange { from: 1, quota: 3, pattern: [] })
   if future.scheduled(round_size)?.quota != 2 { panic("a change from today keeps the later ones") }
   if bytes.try_decode<Tracker>(bytes.encode(future)) != future { panic("it reads back") }
+
+  for start in starts[..rounds - 1] { future.withdraw_goal_change(from: start) }
+  if future.scheduled(end)?.quota != 3 { panic("today's goal holds once the others are withdrawn") }
+  if json.encode(future).size > 300 { panic("a save drops the withdrawn changes") }
 }

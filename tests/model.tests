@@ -268,13 +268,14 @@ fn revise_both(edit tracker: Tracker, edit model: Model, revision: Revision) {
         model = changed
       }
     }
-    :withdraw(lead) => if lead > 0 {
+    :withdraw(lead) => {
       from = model.now + lead
-
-      // The only way that there is to take a change back is to replace it with the goal before it.
-      pattern = model.change(from - 1)?.pattern else model.rules.pattern
-      tracker.change_goal(GoalChange { from, quota: model.quota(from - 1), pattern })
-      _ = model.changes.swap_remove(from)
+      if lead <= 0 {
+        expect tracker.withdraw_goal_change(from) fails _
+      } else {
+        tracker.withdraw_goal_change(from)
+        _ = model.changes.swap_remove(from)
+      }
     }
   }
 

@@ -1,4 +1,6 @@
-import streaks { Activity, Due, GoalChange, PeriodKind, Rules, Tracker }
+import bytes
+import json
+import streaks { Activity, Due, GoalChange, PeriodKind, Rules, Scheduled, Status, TimeOff, Tracker }
 
 const twenty = Rules { quota: 20 }
 
@@ -14,19 +16,75 @@ fn record_through(edit tracker: Tracker, last: Int, amount: Int) {
   }
 }
 
-// The only way that there is to take a change back is to replace it with the goal before it.
-fn take_back(edit tracker: Tracker, from: Int) {
-  before = tracker.scheduled(from - 1) else panic("the change is in the future")
-  tracker.change_goal(goal(from, before.quota))
-}
-
-test "a change that was taken back doesn't end a later one" {
+test "a change that was withdrawn doesn't end a later one" {
   var tracker = Tracker(twenty, now: 0)
   tracker.change_goal(goal(from: 7, quota: 30))
-  take_back(edit tracker, from: 7)
+  tracker.withdraw_goal_change(from: 7)
   tracker.change_goal(goal(from: 0, quota: 10))
   record_through(edit tracker, last: 7, amount: 12)
   tracker.advance(to: 8)
   expect tracker.status().current == 8
   expect tracker.status().next_due == Due { period: 8, amount: 10, can_skip: false }
+}
+
+test "the goal before a withdrawn change holds, and one that it had replaced doesn't come back" {
+  var tracker = Tracker(twenty, now: 0)
+  tracker.change_goal(goal(from: 3, quota: 30))
+  tracker.change_goal(goal(from: 5, quota: 40))
+  tracker.change_goal(goal(from: 5, quota: 50, pattern: [:rest]))
+  tracker.change_goal(goal(from: 9, quota: 60))
+  tracker.book_time_off(TimeOff { first: 6, last: 6 })
+  tracker.withdraw_goal_change(from: 5)
+  expect tracker.scheduled(5) == Scheduled { quota: 30, kind: :work }
+  expect tracker.scheduled(6) == Scheduled { quota: 30, kind: :time_off }
+  expect tracker.scheduled(9) == Scheduled { quota: 60, kind: :work }
+
+  before = copy tracker
+  tracker.withdraw_goal_change(from: each(4, 5))
+  expect tracker == before
+}
+
+test "a change can't be withdrawn once its period has begun" {
+  var tracker = Tracker(Rules { ..twenty, allowance: 1 }, now: 0)
+  tracker.change_goal(goal(from: 2, quota: 30))
+  tracker.advance(to: 2)
+
+  before = copy tracker
+  expect tracker.withdraw_goal_change(from: 2) fails :already_begun(2, 2)
+  expect tracker.withdraw_goal_change(from: 1) fails :already_begun(1, 2)
+  expect tracker == before and tracker.scheduled(2)?.quota == 30
+}
+
+test "withdrawing a change keeps the streak and the skips, and a save has no trace of it" {
+  var tracker = Tracker(Rules { ..twenty, skip_every: 2 }, now: 0)
+  record_through(edit tracker, last: 1, amount: 20)
+  unchanged = copy tracker
+  tracker.change_goal(goal(from: 2, quota: 20, pattern: [:rest]))
+  expect tracker.status().next_due is none
+
+  tracker.withdraw_goal_change(from: 2)
+  expect tracker.status() is Status { current: 2, skips: 1, .. }
+  expect tracker.status().next_due == Due { period: 2, amount: 20, can_skip: true }
+  expect json.encode(tracker) == json.encode(unchanged)
+  expect bytes.encode(tracker) == bytes.encode(unchanged)
+}
+
+test "a change to the goal that already holds is still a change, until it's withdrawn" {
+  var tracker = Tracker(twenty, now: 0)
+  tracker.change_goal(goal(from: 7, quota: 20))
+  tracker.change_goal(goal(from: 0, quota: 10))
+  expect tracker.scheduled(7)?.quota == 20
+  tracker.withdraw_goal_change(from: 7)
+  expect tracker.scheduled(7)?.quota == 10
+}
+
+test "a change for the last period that there is can be withdrawn from the first" {
+  first = Int.min_value()
+  last = Int.max_value()
+  fresh = Tracker(Rules { allowance: each(0, last) }, now: first)
+  var tracker = copy fresh
+  tracker.change_goal(goal(from: last, quota: last))
+  expect tracker.withdraw_goal_change(from: first) fails :already_begun(_, _)
+  tracker.withdraw_goal_change(from: last)
+  expect tracker == fresh
 }
