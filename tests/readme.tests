@@ -1,6 +1,6 @@
 // Follows the README's advice on building a tracker again from a log.
 
-import streaks { Activity, NonNegative, Rules, Status, TimeOff, Tracker }
+import streaks { Activity, GoalChange, Positive, Rules, Status, TimeOff, Tracker }
 
 data Habit { tracker: Tracker, activities: List<Activity> = [] }
 
@@ -38,4 +38,77 @@ test "a new allowance keeps the time off, and may lower the confirmed record" {
 
   lenient.change_settings(Rules { ..lenient.tracker.rules, allowance: 7 })
   expect lenient.tracker.status() is Status { current: 190, confirmed_longest: 183, .. }
+}
+
+// The numbers are small so that bookings, cancellations and changes run into each other.
+type Few = Int where 0 <= it <= 3
+type Lead = Int where -2 <= it <= 4
+
+type Call =
+  | record(Lead, Few)
+  | advance(Few)
+  | book(Lead, Few)
+  | cancel(Lead, Few)
+  | change(Lead, Few, is_rest: Bool)
+  | withdraw(Lead)
+
+fn Habit.make(edit self, call: Call) {
+  now = @tracker.now
+  match call {
+    :record(lateness, amount) => @record(Activity { period: now - lateness, amount })
+    :advance(periods) => @tracker.advance(to: now + periods)
+    :book(lead, reach) =>
+      @tracker.book_time_off(TimeOff { first: now + lead, last: now + lead + reach })
+    :cancel(lead, reach) =>
+      @tracker.cancel_time_off(TimeOff { first: now + lead, last: now + lead + reach })
+    :change(lead, extra_quota, is_rest) => @tracker.change_goal(GoalChange {
+      from: now + lead,
+      quota: 1 + extra_quota,
+      pattern: if is_rest { [:rest] } else { [] },
+    })
+    :withdraw(lead) => @tracker.withdraw_goal_change(from: now + lead)
+  }
+}
+
+data Settings { skip_every: Few, max_skips: Few?, allowance: Few }
+
+fn Settings.rules(self) -> Rules {
+  skip_every = Positive.of(@skip_every)
+  Rules { quota: 2, skip_every, max_skips: @max_skips, allowance: @allowance }
+}
+
+test "new settings give the tracker that would have had them all along" (
+  a: Settings,
+  b: Settings,
+  calls: List<Call>,
+) {
+  // The longer allowance takes every call that the shorter one does.
+  (strict, lenient) = if a.allowance <= b.allowance { (a, b) } else { (b, a) }
+  var habit = new_habit(strict.rules()), twin = new_habit(lenient.rules())
+  for call in calls {
+    habit.make(call) catch _ { continue }
+    twin.make(call)
+
+    var rebuilt = copy habit
+    rebuilt.change_settings(lenient.rules())
+    expect rebuilt.tracker == twin.tracker
+    rebuilt.change_settings(strict.rules())
+    expect rebuilt.tracker == habit.tracker
+  }
+}
+
+const readme: [u8] = embed "../README.md"
+const this_file: [u8] = embed "readme.tests"
+
+// The code that the README has under a heading, up to the next one.
+fn examples_under(heading: Str) -> List<Text> {
+  (_, rest) = readme.utf8_lossy().cut_text("\n## {heading}\n")
+  section = (rest else return []).cut_text("\n## ").0
+  section.split_text("```").filter_map(block => copy (try block.strip_prefix("stet\n")))
+}
+
+test "the README's examples are the ones that are tested here" {
+  examples = examples_under("Keeping a log")
+  expect not examples.is_empty()
+  for example in examples { expect this_file.contains(example) }
 }
