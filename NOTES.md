@@ -9,7 +9,7 @@ Each has the answer that the package gives today.
 2. Resting never costs me a skip or my streak, and meeting the quota in a rest period spends no skip.
 3. My skips are spent only when they cover the whole gap. If they can't, my streak ends and I keep them all.
 4. Reporting late, within the allowance, gives me the same result as reporting on time.
-5. My confirmed record never goes down.
+5. A tracker's confirmed record never goes down. One that's rebuilt is a new tracker, and may have a lower one.
 6. A call that's refused changes nothing.
 7. I never hold more skips than `max_skips`.
 8. If I'm told that I can skip a period, and I report nothing more and don't change my schedule, missing it doesn't break my streak.

@@ -28,6 +28,8 @@ fn main() {
 ```
 That prints `streak 2, skips 1, 15 to go`. demo/main.stet follows a reading habit for three weeks.
 
+**Keep a log from the start,** as "Keeping a log" shows. You'll need it to change the settings.
+
 ## Rules
 | Field | Default | Meaning |
 |-|-|-|
@@ -65,7 +67,7 @@ tracker.withdraw_goal_change(from: 21)
 | Call | What it does |
 |-|-|
 | `Tracker(rules, now)` | Starts with no activity. |
-| `Tracker.from_history(rules, activities, now)` | Starts from a log in any order, as if all of it had been on time. Use it to change the skip settings or the allowance, too. |
+| `Tracker.from_history(rules, activities, now)` | Starts from a log in any order, as if all of it had been on time. It has no time off and no changes of goal. |
 | `Tracker.from_scheduled_history(rules, activities, time_off, goal_changes, now)` | Does the same with a schedule, which may reach into the past. Of two changes for one period, the later in the list wins. Leave out time off that was canceled, and changes that were withdrawn along with any that they had replaced. A range that ends before it begins fails with `:backward`. |
 | `advance(to)` | Moves to a period. Call it whenever time may have passed, before you record or read. It fails with `WentBack` for an earlier period. |
 | `record(activity)` | Adds an amount to an open period, or fails with `:too_late`, `:too_early` or `:negative_amount`. |
@@ -86,7 +88,7 @@ tracker.withdraw_goal_change(from: 21)
 | `needed` | What the current period still needs. |
 | `next_due` | The first work period that the streak needs and that's still short, the `amount` that it lacks, and whether you `can_skip` it. It's none only if no work period is left. |
 
-`current` and `longest` pass over an open period that's short. So if yesterday is short and today is met, today extends the streak, and that's revised if yesterday closes with no skip to cover it. **Base awards on `confirmed_longest`,** which never goes down.
+`current` and `longest` pass over an open period that's short. So if yesterday is short and today is met, today extends the streak, and that's revised if yesterday closes with no skip to cover it. **Base awards on `confirmed_longest`,** which never goes down unless you build a new tracker.
 
 `skips` and `gap` wait for such a period. Today neither earns nor spends a skip until yesterday is met or closes. The periods before a new tracker's first are open and short too, so its first skips can show up to `allowance` periods late.
 
@@ -95,6 +97,74 @@ To save a tracker, use `json.encode` or `bytes.encode`. Read it back with `json.
 Earlier releases' saves are still read. They kept no more than the quota for the current period, so only that much counts toward a higher one. In turn, those releases refuse a save whose current period is over its quota, in either form. One from before there were schedules also refuses any bytes that this one writes. In JSON it refuses a schedule if it reads strictly, and otherwise drops it.
 
 Calls take longer with a longer pattern, more open periods that have activity, or more bookings and changes that haven't closed. They don't with a longer jump, a longer booking or a change that's further away.
+
+## Keeping a log
+A tracker forgets closed periods, so neither it nor its save has enough to build another from. Keep these beside it, past ones included, and save them with it:
+- Every activity that `record` took.
+- All the time off that was booked, less the periods that were then canceled.
+- Every change of goal that was taken, in order. When one is withdrawn, drop all that you have for its period.
+
+This does all three. It needs `NonNegative`, `TimeOff` and `GoalChange` imported too.
+```stet
+data Habit {
+  tracker: Tracker,
+  activities: List<Activity> = [],
+  time_off: List<TimeOff> = [],
+  changes: List<GoalChange> = [],
+}
+
+// Each of these calls the tracker first, so a call that's refused isn't logged.
+fn Habit.record(edit self, activity: Activity) {
+  @tracker.record(activity)
+  @activities.push(activity)
+}
+
+fn Habit.book_time_off(edit self, range: TimeOff) {
+  @tracker.book_time_off(range)
+  @time_off.push(range)
+}
+
+fn Habit.cancel_time_off(edit self, range: TimeOff) {
+  @tracker.cancel_time_off(range)
+
+  // Keep what each booking has on either side of the range.
+  var kept = List<TimeOff>()
+  for TimeOff { first, last } in @time_off {
+    if first < range.first {
+      kept.push(TimeOff { first, last: min(last, range.first - 1) })
+    }
+
+    if last > range.last {
+      kept.push(TimeOff { first: max(first, range.last + 1), last })
+    }
+  }
+
+  @time_off = kept
+}
+
+fn Habit.change_goal(edit self, change: GoalChange) {
+  @tracker.change_goal(change)
+  @changes.push(change)
+}
+
+fn Habit.withdraw_goal_change(edit self, from: Int) {
+  @tracker.withdraw_goal_change(from)
+  @changes.retain(change => change.from != from)  // This drops those that it replaced, too.
+}
+
+fn Habit.rebuild(edit self, rules: Rules, now: Int) {
+  @tracker = Tracker.from_scheduled_history(rules, @activities, @time_off, @changes, now)
+}
+```
+
+## Changing the settings
+To change the allowance, `skip_every` or `max_skips`, build a new tracker from the whole log. Keep the quota and the pattern of `tracker.rules`, since those judge the periods before the first change of goal. Don't use `from_history` for this, as it would lose the schedule.
+```stet
+fn Habit.change_allowance(edit self, allowance: NonNegative) {
+  @rebuild(Rules { ..@tracker.rules, allowance }, @tracker.now)
+}
+```
+**A rebuilt tracker is a new one, so other settings can give it a lower confirmed record.** They apply to the whole past. A longer allowance reopens periods: with a streak of 190 that's all confirmed, an allowance of 7 leaves the streak at 190 and the confirmed record at 183. A shorter allowance or fewer skips can end the streak itself. Don't take back awards that you've already made. Keep your own list of them, so that none is made twice either.
 
 ## What's proved
 These hold for all rules, and for any series of calls on a tracker that's new or built from a log, including calls that change its schedule. They don't cover a tracker from an earlier release's save, except where they say "any save". Rest includes time off.
@@ -129,5 +199,6 @@ Reading a saved tracker refuses a missing field other than `skip_every`, `max_sk
 - The whole trip from a tracker to JSON or bytes and back, whose two halves are proved separately, and reading with `json.decode_strict`.
 - That earlier releases' saves are still read, and that a missing or misspelled field is refused (tests/saving.tests).
 - That no call takes longer for a long booking or a distant change (tests/schedule.tests and test/large_schedule.stet).
+- The examples of keeping a log and changing the settings, exactly as they're shown (tests/readme.tests).
 - The wording of refusals, and which reason is given when two apply.
 - That definition.stet means what "Rules" says above, such as when a skip is earned. The tests compare every field with a slow model that's written separately (tests/model.tests).

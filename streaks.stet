@@ -45,7 +45,8 @@ pub data Status is Json {
   // The longest streak, counting the current one.
   longest: NonNegative,
 
-  // The longest streak among closed periods. It never goes down, so base awards on this one.
+  // The longest streak among closed periods. It never goes down, so base awards on this one. A
+  // tracker that's rebuilt from a log is a new one, and may have a lower record.
   confirmed_longest: NonNegative,
 
   // The skips in hand, including those that the gap is waiting to use.
@@ -132,7 +133,8 @@ pub fn Tracker.new(take rules: Rules, now: Int) -> Tracker {
 }
 
 // Builds a tracker from a log in any order, as if each activity had been reported on time. Nothing
-// in it is too late, so log only what `record` has taken.
+// in it is too late, so log only what `record` has taken. To keep time off and changes of goal, use
+// `from_scheduled_history`.
 pub fn Tracker.from_history(take rules: Rules, history: [Activity], now: Int) -> Tracker
     fails Refusal {
   claim fails == history.any(activity => activity.amount < 0 or activity.period > now)

@@ -1,17 +1,62 @@
-// Follows the README's advice on building a tracker again from a log.
+// Runs the README's examples of keeping a log, and of building a tracker again from it.
 
-import streaks { Activity, GoalChange, Positive, Rules, Status, TimeOff, Tracker }
+import streaks { Activity, GoalChange, NonNegative, Positive, Rules, Status, TimeOff, Tracker }
 
-data Habit { tracker: Tracker, activities: List<Activity> = [] }
+data Habit {
+  tracker: Tracker,
+  activities: List<Activity> = [],
+  time_off: List<TimeOff> = [],
+  changes: List<GoalChange> = [],
+}
 
+// Each of these calls the tracker first, so a call that's refused isn't logged.
 fn Habit.record(edit self, activity: Activity) {
   @tracker.record(activity)
   @activities.push(activity)
 }
 
-fn Habit.change_settings(edit self, rules: Rules) {
-  @tracker = Tracker.from_history(rules, @activities, @tracker.now)
+fn Habit.book_time_off(edit self, range: TimeOff) {
+  @tracker.book_time_off(range)
+  @time_off.push(range)
 }
+
+fn Habit.cancel_time_off(edit self, range: TimeOff) {
+  @tracker.cancel_time_off(range)
+
+  // Keep what each booking has on either side of the range.
+  var kept = List<TimeOff>()
+  for TimeOff { first, last } in @time_off {
+    if first < range.first {
+      kept.push(TimeOff { first, last: min(last, range.first - 1) })
+    }
+
+    if last > range.last {
+      kept.push(TimeOff { first: max(first, range.last + 1), last })
+    }
+  }
+
+  @time_off = kept
+}
+
+fn Habit.change_goal(edit self, change: GoalChange) {
+  @tracker.change_goal(change)
+  @changes.push(change)
+}
+
+fn Habit.withdraw_goal_change(edit self, from: Int) {
+  @tracker.withdraw_goal_change(from)
+  @changes.retain(change => change.from != from)  // This drops those that it replaced, too.
+}
+
+fn Habit.rebuild(edit self, rules: Rules, now: Int) {
+  @tracker = Tracker.from_scheduled_history(rules, @activities, @time_off, @changes, now)
+}
+
+fn Habit.change_allowance(edit self, allowance: NonNegative) {
+  @rebuild(Rules { ..@tracker.rules, allowance }, @tracker.now)
+}
+
+// The README's examples end here.
 
 fn new_habit(rules: Rules) -> Habit { Habit { tracker: Tracker(rules, now: 0) } }
 
@@ -25,19 +70,34 @@ fn meet(edit habit: Habit, first: Int, last: Int) {
 
 test "a new allowance keeps the time off, and may lower the confirmed record" {
   var habit = new_habit(Rules { quota: 20 })
-  habit.tracker.book_time_off(TimeOff { first: 100, last: 109 })
+  habit.book_time_off(TimeOff { first: 100, last: 109 })
   meet(edit habit, first: 0, last: 99)
   meet(edit habit, first: 110, last: 199)
   habit.tracker.advance(to: 200)
   expect habit.tracker.status() is Status { current: 190, confirmed_longest: 190, .. }
 
   var lenient = copy habit
-  habit.change_settings(Rules { ..habit.tracker.rules, allowance: 1 })
-  expect habit.tracker.status().current == 190
-  expect habit.tracker.status().confirmed_longest == 189
+  habit.change_allowance(1)
+  expect habit.tracker.status() is Status { current: 190, confirmed_longest: 189, .. }
 
-  lenient.change_settings(Rules { ..lenient.tracker.rules, allowance: 7 })
+  lenient.change_allowance(7)
   expect lenient.tracker.status() is Status { current: 190, confirmed_longest: 183, .. }
+}
+
+test "the log follows a cancellation and a withdrawal that reach the last period there is" {
+  last = Int.max_value()
+  var habit = new_habit(Rules {})
+  habit.book_time_off(TimeOff { first: 0, last })
+  habit.cancel_time_off(TimeOff { first: 3, last })
+  for quota in [2, 3] {
+    habit.change_goal(GoalChange { from: last, quota, pattern: [] })
+  }
+
+  habit.withdraw_goal_change(from: last)
+
+  before = copy habit.tracker
+  habit.change_allowance(0)
+  expect habit.tracker == before
 }
 
 // The numbers are small so that bookings, cancellations and changes run into each other.
@@ -57,16 +117,15 @@ fn Habit.make(edit self, call: Call) {
   match call {
     :record(lateness, amount) => @record(Activity { period: now - lateness, amount })
     :advance(periods) => @tracker.advance(to: now + periods)
-    :book(lead, reach) =>
-      @tracker.book_time_off(TimeOff { first: now + lead, last: now + lead + reach })
+    :book(lead, reach) => @book_time_off(TimeOff { first: now + lead, last: now + lead + reach })
     :cancel(lead, reach) =>
-      @tracker.cancel_time_off(TimeOff { first: now + lead, last: now + lead + reach })
-    :change(lead, extra_quota, is_rest) => @tracker.change_goal(GoalChange {
+      @cancel_time_off(TimeOff { first: now + lead, last: now + lead + reach })
+    :change(lead, extra_quota, is_rest) => @change_goal(GoalChange {
       from: now + lead,
       quota: 1 + extra_quota,
       pattern: if is_rest { [:rest] } else { [] },
     })
-    :withdraw(lead) => @tracker.withdraw_goal_change(from: now + lead)
+    :withdraw(lead) => @withdraw_goal_change(from: now + lead)
   }
 }
 
@@ -90,9 +149,9 @@ test "new settings give the tracker that would have had them all along" (
     twin.make(call)
 
     var rebuilt = copy habit
-    rebuilt.change_settings(lenient.rules())
+    rebuilt.rebuild(lenient.rules(), habit.tracker.now)
     expect rebuilt.tracker == twin.tracker
-    rebuilt.change_settings(strict.rules())
+    rebuilt.rebuild(strict.rules(), habit.tracker.now)
     expect rebuilt.tracker == habit.tracker
   }
 }
@@ -108,7 +167,7 @@ fn examples_under(heading: Str) -> List<Text> {
 }
 
 test "the README's examples are the ones that are tested here" {
-  examples = examples_under("Keeping a log")
+  examples = examples_under(each("Keeping a log", "Changing the settings"))
   expect not examples.is_empty()
   for example in examples { expect this_file.contains(example) }
 }
