@@ -1,6 +1,8 @@
 // Runs the README's examples of keeping a log, and of building a tracker again from it.
 
-import streaks { Activity, GoalChange, NonNegative, Positive, Rules, Status, TimeOff, Tracker }
+import streaks {
+  Activity, GoalChange, NonNegative, Positive, Rules, Status, TimeOff, Tracker, WentBack,
+}
 
 data Habit {
   tracker: Tracker,
@@ -58,6 +60,9 @@ fn Habit.change_allowance(edit self, allowance: NonNegative) {
 
 // The README's examples end here.
 
+// The nearest that the README comes to a way back from a wrong clock.
+fn Habit.recover(edit self, today: Int) { @rebuild(@tracker.rules, today) }
+
 fn new_habit(rules: Rules) -> Habit { Habit { tracker: Tracker(rules, now: 0) } }
 
 // Moves to each period from `first` to `last`, and records 20 in it.
@@ -98,6 +103,23 @@ test "the log follows a cancellation and a withdrawal that reach the last period
   before = copy habit.tracker
   habit.change_allowance(0)
   expect habit.tracker == before
+}
+
+test "a streak that a wrong clock ended can be recovered from the log" {
+  var habit = new_habit(Rules { quota: 20, allowance: 1 })
+  meet(edit habit, first: 0, last: 99)
+  habit.tracker.advance(to: 464)
+  expect habit.tracker.status().current == 0
+  expect habit.tracker.advance(to: 100) fails WentBack { now: 464, to: 100 }
+
+  // Something may be reported before the date is put right.
+  misdated: List<Activity> = if each(false, true) { [Activity { period: 464 }] } else { [] }
+  for activity in misdated { habit.record(activity) }
+
+  habit.recover(today: 100)
+  expect habit.tracker.status().current == 100
+  habit.record(Activity { period: 100, amount: 20 })
+  expect habit.tracker.status().current == 101
 }
 
 // The numbers are small so that bookings, cancellations and changes run into each other.
