@@ -178,6 +178,34 @@ test "new settings give the tracker that would have had them all along" (
   }
 }
 
+test "recovering gives the tracker that only ever saw the right date" (
+  settings: Settings,
+  calls: List<Call>,
+  elapsed: Few,
+  error: Positive,
+  reports: List<(Few, Few)>,
+) {
+  var habit = new_habit(settings.rules())
+  for call in calls {
+    habit.make(call) catch _ { continue }
+  }
+
+  today = habit.tracker.now + elapsed
+  var twin = copy habit
+  twin.tracker.advance(to: today)
+  habit.tracker.advance(to: today.saturating_add(error))
+
+  // A report that's taken for a period that has really begun still counts.
+  for (lateness, amount) in reports {
+    activity = Activity { period: habit.tracker.now - lateness, amount }
+    habit.record(activity) catch _ { continue }
+    if activity.period <= today { twin.record(activity) }
+  }
+
+  habit.recover(today)
+  expect habit == twin
+}
+
 const readme: [u8] = embed "../README.md"
 const this_file: [u8] = embed "readme.tests"
 
@@ -189,7 +217,7 @@ fn examples_under(heading: Str) -> List<Text> {
 }
 
 test "the README's examples are the ones that are tested here" {
-  examples = examples_under(each("Keeping a log", "Changing the settings"))
+  examples = examples_under(each("Keeping a log", "Changing the settings", "A wrong clock"))
   expect not examples.is_empty()
   for example in examples { expect this_file.contains(example) }
 }
