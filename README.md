@@ -28,7 +28,7 @@ fn main() {
 ```
 That prints `streak 2, skips 1, 15 to go`. demo/main.stet follows a reading habit for three weeks.
 
-**Keep a log from the start,** as "Keeping a log" shows. You'll need it to change the settings.
+**Keep a log from the start,** as "Keeping a log" shows. You'll need it to change the settings, or to recover from a wrong clock.
 
 ## Rules
 | Field | Default | Meaning |
@@ -69,7 +69,7 @@ tracker.withdraw_goal_change(from: 21)
 | `Tracker(rules, now)` | Starts with no activity. |
 | `Tracker.from_history(rules, activities, now)` | Starts from a log in any order, as if all of it had been on time. It has no time off and no changes of goal. |
 | `Tracker.from_scheduled_history(rules, activities, time_off, goal_changes, now)` | Does the same with a schedule, which may reach into the past. Of two changes for one period, the later in the list wins. Leave out time off that was canceled, and changes that were withdrawn along with any that they had replaced. A range that ends before it begins fails with `:backward`. |
-| `advance(to)` | Moves to a period. Call it whenever time may have passed, before you record or read. It fails with `WentBack` for an earlier period. |
+| `advance(to)` | Moves to a period. Call it whenever time may have passed, before you record or read. It fails with `WentBack` for an earlier period. Moving forward is final, so see "A wrong clock". |
 | `record(activity)` | Adds an amount to an open period, or fails with `:too_late`, `:too_early` or `:negative_amount`. |
 | `book_time_off(range)` | Makes open or future periods rest, or fails with `:too_late` or `:backward`. Bookings may overlap or repeat. |
 | `cancel_time_off(range)` | Has future periods follow their pattern again, or fails with `:already_begun` or `:backward`. It may cover part of a booking, several or none. |
@@ -166,6 +166,31 @@ fn Habit.change_allowance(edit self, allowance: NonNegative) {
 ```
 **A rebuilt tracker is a new one, so other settings can give it a lower confirmed record.** They apply to the whole past. A longer allowance reopens periods: with a streak of 190 that's all confirmed, an allowance of 7 leaves the streak at 190 and the confirmed record at 183. A shorter allowance or fewer skips can end the streak itself. Don't take back awards that you've already made. Keep your own list of them, so that none is made twice either.
 
+## A wrong clock
+**Moving forward is final.** A tracker can't tell a wrong clock from a long absence. One wrong reading closes every period that it passes, which can end the streak, and the tracker then refuses the real date. So check a long jump before you make it, by asking the user or a clock that you trust. Choose what's long for your periods. Here it's more than 7, and a shorter wrong jump can still end a streak.
+```stet
+// Returns false, and doesn't move, if the user should be asked whether the date is right.
+fn Habit.catch_up(edit self, today: Int, is_confirmed: Bool = false) -> Bool {
+  if today > @tracker.now.saturating_add(7) and not is_confirmed { return false }
+  @tracker.advance(to: today)
+  true
+}
+```
+If the tracker has already moved, build a new one from the log, in the real period. **Confirm that date first.** `WentBack` alone isn't enough, since the earlier reading may be the wrong one, and this would then take real activity out of the log.
+```stet
+// Returns the activity that was logged for periods that haven't really begun.
+fn Habit.recover(edit self, today: Int) -> List<Activity> {
+  misdated = @activities.filter(activity => activity.period > today)
+  @activities.retain(activity => activity.period <= today)
+  @rebuild(@tracker.rules, today)
+  misdated
+}
+```
+- Activity that has the wrong date, or that was refused meanwhile, can still count. Add it to the log under its real period, and rebuild.
+- Time off and changes of goal keep the periods that they were given. Cancel or withdraw any that came from the wrong date.
+- This is a new tracker too, so its confirmed record may be lower than the one that the wrong date gave.
+- Without a log, the only way back is a save from before the jump, which lacks whatever was done since.
+
 ## What's proved
 These hold for all rules, and for any series of calls on a tracker that's new or built from a log, including calls that change its schedule. They don't cover a tracker from an earlier release's save, except where they say "any save". Rest includes time off.
 
@@ -199,6 +224,6 @@ Reading a saved tracker refuses a missing field other than `skip_every`, `max_sk
 - The whole trip from a tracker to JSON or bytes and back, whose two halves are proved separately, and reading with `json.decode_strict`.
 - That earlier releases' saves are still read, and that a missing or misspelled field is refused (tests/saving.tests).
 - That no call takes longer for a long booking or a distant change (tests/schedule.tests and test/large_schedule.stet).
-- The examples of keeping a log and changing the settings, exactly as they're shown (tests/readme.tests).
+- The examples of keeping a log, changing the settings and dealing with a wrong clock, exactly as they're shown (tests/readme.tests).
 - The wording of refusals, and which reason is given when two apply.
 - That definition.stet means what "Rules" says above, such as when a skip is earned. The tests compare every field with a slow model that's written separately (tests/model.tests).

@@ -265,7 +265,8 @@ pub fn Tracker.record(edit self, activity: Activity) fails Refusal {
   }
 }
 
-// Makes `to` the current period, and closes those that fall out of the allowance.
+// Makes `to` the current period, and closes those that fall out of the allowance. That's final, so
+// check a long jump first: only a log or an earlier save can undo one that a wrong clock made.
 pub fn Tracker.advance(edit self, to: Int) fails WentBack {
   claim fails == (to < old @now)
   claim if fails WentBack { now: current, to: asked } { current == @now and asked == to }

@@ -1,7 +1,7 @@
 // Runs the README's examples of keeping a log, and of building a tracker again from it.
 
 import streaks {
-  Activity, GoalChange, NonNegative, Positive, Rules, Status, TimeOff, Tracker, WentBack,
+  Activity, GoalChange, NonNegative, Positive, Rules, Scheduled, Status, TimeOff, Tracker, WentBack,
 }
 
 data Habit {
@@ -58,10 +58,22 @@ fn Habit.change_allowance(edit self, allowance: NonNegative) {
   @rebuild(Rules { ..@tracker.rules, allowance }, @tracker.now)
 }
 
-// The README's examples end here.
+// Returns false, and doesn't move, if the user should be asked whether the date is right.
+fn Habit.catch_up(edit self, today: Int, is_confirmed: Bool = false) -> Bool {
+  if today > @tracker.now.saturating_add(7) and not is_confirmed { return false }
+  @tracker.advance(to: today)
+  true
+}
 
-// The nearest that the README comes to a way back from a wrong clock.
-fn Habit.recover(edit self, today: Int) { @rebuild(@tracker.rules, today) }
+// Returns the activity that was logged for periods that haven't really begun.
+fn Habit.recover(edit self, today: Int) -> List<Activity> {
+  misdated = @activities.filter(activity => activity.period > today)
+  @activities.retain(activity => activity.period <= today)
+  @rebuild(@tracker.rules, today)
+  misdated
+}
+
+// The README's examples end here.
 
 fn new_habit(rules: Rules) -> Habit { Habit { tracker: Tracker(rules, now: 0) } }
 
@@ -116,10 +128,41 @@ test "a streak that a wrong clock ended can be recovered from the log" {
   misdated: List<Activity> = if each(false, true) { [Activity { period: 464 }] } else { [] }
   for activity in misdated { habit.record(activity) }
 
-  habit.recover(today: 100)
-  expect habit.tracker.status().current == 100
+  expect habit.recover(today: 100) == misdated
+  expect habit.tracker.status() is Status { current: 100, confirmed_longest: 99, .. }
   habit.record(Activity { period: 100, amount: 20 })
   expect habit.tracker.status().current == 101
+}
+
+test "a long jump waits until the date is confirmed" {
+  var habit = new_habit(Rules { quota: 20, allowance: 1 })
+  meet(edit habit, first: 0, last: 99)
+
+  before = copy habit
+  expect not habit.catch_up(today: each(107, 464, Int.max_value()))
+  expect habit.catch_up(today: 98) fails WentBack { now: 99, to: 98 }
+  expect habit == before
+
+  expect habit.catch_up(today: 100) and habit.tracker.status().current == 100
+  expect habit.catch_up(today: 107) and habit.tracker.now == 107
+  expect habit.catch_up(today: 464, is_confirmed: true) and habit.tracker.now == 464
+}
+
+test "plans that were made under a wrong date can be taken back after recovering" {
+  var habit = new_habit(Rules { quota: 20 })
+  meet(edit habit, first: 0, last: 99)
+  var twin = copy habit
+  twin.tracker.advance(to: 100)
+
+  habit.tracker.advance(to: 464)
+  habit.book_time_off(TimeOff { first: 464, last: 465 })
+  habit.change_goal(GoalChange { from: 464, quota: 30, pattern: [] })
+  _ = habit.recover(today: 100)
+  expect habit.tracker.scheduled(464) == Scheduled { quota: 30, kind: :time_off }
+
+  habit.cancel_time_off(TimeOff { first: 464, last: 465 })
+  habit.withdraw_goal_change(from: 464)
+  expect habit == twin
 }
 
 // The numbers are small so that bookings, cancellations and changes run into each other.
@@ -202,7 +245,7 @@ test "recovering gives the tracker that only ever saw the right date" (
     if activity.period <= today { twin.record(activity) }
   }
 
-  habit.recover(today)
+  _ = habit.recover(today)
   expect habit == twin
 }
 
