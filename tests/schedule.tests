@@ -297,6 +297,19 @@ test "a quota that would take a met period out of the streak has to wait until t
   expect tracker.status() is Status { current: 4, longest: 4, .. }
 }
 
+test "a quota that a met period would fall short of is refused for that reason" {
+  var tracker = Tracker(Rules { quota: 20 }, now: 0)
+  tracker.record(Activity { period: 0, amount: 25 })
+
+  var words = ""
+  tracker.change_goal(goal(from: 0, quota: 30)) catch reason { words = "{reason}" }
+  expect words == "period 0 is already met, and its total of 25 would fall short of a quota of 30"
+  expect tracker.change_goal(goal(from: -1, quota: 30)) fails :already_begun(-1, 0)
+
+  tracker.change_goal(goal(from: 0, quota: 25))
+  expect tracker.status().current == 1
+}
+
 test "a lower quota that today has met can't be put back today" {
   var tracker = on_day_three(12)
   tracker.change_goal(goal(from: 3, quota: 10))
