@@ -87,6 +87,7 @@ pub fn Tracker.change_goal(edit self, change: GoalChange) fails ScheduleRefusal 
   spec would_fall_short = quota_in((old self).plan(), old @now) <= total < change.quota
   claim succeeds == (@now < change.from or (@now == change.from and not would_fall_short))
   claim if fails reason { reason == :already_begun(change.from, @now) }
+  claim (fails :already_begun(_, _)) == (change.from < @now)
   claim if fails { identical(self, old self) } else { @has_only_rescheduled(old self) }
   claim every plan: Plan, history: List<Activity> {
     if succeeds and (old self).follows(plan, history) { @follows(plan.changing(change), history) }
