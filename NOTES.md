@@ -1,24 +1,24 @@
 # Notes
 
 ## Open questions
-Each has the answer that the package gives today.
-- **May a change from today raise the quota above what a met period has?** It's refused, with `:already_begun`, as it was before. With 20 of 20 read, a quota of 30 from today would take today out of the streak, which rule 9 forbids. Counting today as met anyway would break rule 11. The price is that order matters to what's accepted: the same change is taken before the 20 is reported, and a lower quota that today has met can't be put back until tomorrow. To allow it, rule 9 needs an exception.
+There are none.
 
 ## Rules that must always hold
 1. A period that's still open never breaks my streak.
 2. Resting never costs me a skip or my streak, and meeting the quota in a rest period spends no skip.
 3. My skips are spent only when they cover the whole gap. If they can't, my streak ends and I keep them all.
-4. Reporting late, within the allowance, gives me the same result as reporting on time.
+4. Reporting late, within the allowance, gives me the same result as reporting on time, so long as the same calls were taken.
 5. A tracker's confirmed record never goes down. One that's rebuilt is a new tracker, and may have a lower one.
 6. A call that's refused changes nothing.
 7. I never hold more skips than `max_skips`.
 8. If I'm told that I can skip a period, and I report nothing more and don't change my schedule, missing it doesn't break my streak.
 9. Booking, cancelling or changing my goal never alters what a closed period counted for, and the call never lowers my streak or my record.
 10. A period of time off is never a miss and never spends a skip.
-11. With the same skip settings, allowance and current period, my status depends only on each period's total, its quota and whether it's rest. When and in what order I reported, booked or changed things makes no difference.
+11. With the same skip settings, allowance and current period, my status depends only on each period's total, its quota and whether it's rest. Among the calls that were taken, when and in what order I reported, booked or changed things makes no difference.
 12. A change that starts today leaves every earlier period with the quota and kind that it had, also when I report its activity afterwards.
 13. Once I withdraw a change, every answer is as if I'd never made a change for that period.
 14. Withdrawing never alters an open or closed period, my streak, my record or my skips.
+15. The reason for a refusal is true, and I'm told "already begun" of a new goal only if it starts before today.
 
 ## Other rules
 - `tracker.rules` stays what the tracker started with, so a save keeps that quota and pattern after their last period has closed.

@@ -59,7 +59,7 @@ tracker.withdraw_goal_change(from: 21)
 - A goal holds until the next change starts. Changes may be made in any order, and a second for the same period replaces the first. Every pattern has its first item at period 0.
 - A change can be withdrawn until its period begins. The goal before it then holds until the next change starts, and a change that it had replaced doesn't come back. Changing back to the old goal isn't the same: that's still a change, so it ends one that's later made for an earlier period.
 - A change may start in the current period, which is then judged by the new quota and pattern. All that's recorded in it counts, even what was over the old quota.
-- A change never lowers the streak. So once the current period is met, a quota above its total is refused with `:already_begun`. Start that change from the next period.
+- A change never lowers the streak. So once the current period is met, a quota above its total is refused with `:would_fall_short`, even in a rest period. That has the period, its total and the quota that you asked for. Start such a change from the next period.
 - Each period is judged by its own goal, even if it's reported after another has started. The streak, the record, the skips, a gap and time off all carry over.
 - `tracker.rules` stays what the tracker started with, so ask `scheduled` about a period.
 
@@ -73,7 +73,7 @@ tracker.withdraw_goal_change(from: 21)
 | `record(activity)` | Adds an amount to an open period, or fails with `:too_late`, `:too_early` or `:negative_amount`. |
 | `book_time_off(range)` | Makes open or future periods rest, or fails with `:too_late` or `:backward`. Bookings may overlap or repeat. |
 | `cancel_time_off(range)` | Has future periods follow their pattern again, or fails with `:already_begun` or `:backward`. It may cover part of a booking, several or none. |
-| `change_goal(change)` | Sets the quota and the pattern from the current period or a future one. It fails with `:already_begun` for an earlier period, or if the current one is met and would fall short. |
+| `change_goal(change)` | Sets the quota and the pattern from the current period or a future one. It fails with `:already_begun` for an earlier period, or with `:would_fall_short` if it starts in the current one, which is met and has less than the new quota. |
 | `withdraw_goal_change(from)` | Takes back the change that starts in a future period, and does nothing if there's none. It fails with `:already_begun` for the current period or an earlier one. |
 | `status()` | Returns the fields below. |
 | `needed_in(period)` | Returns what a period still needs, or none if it's closed. |
@@ -94,7 +94,7 @@ tracker.withdraw_goal_change(from: 21)
 
 To save a tracker, use `json.encode` or `bytes.encode`. Read it back with `json.decode_strict` or `bytes.try_decode`. Plain `json.decode` skips names that it doesn't know, so it takes a misspelled `skip_every`, `max_skips` or `schedule` for none. Read `Rules` and `Activity` strictly too, or a misspelled field gets its default. A saved tracker holds only its rules, a tally, the open periods and the schedule from those on, so its size doesn't grow with its history.
 
-Earlier releases' saves are still read. They kept no more than the quota for the current period, so only that much counts toward a higher one. In turn, those releases refuse a save whose current period is over its quota, in either form. One from before there were schedules also refuses any bytes that this one writes. In JSON it refuses a schedule if it reads strictly, and otherwise drops it.
+Earlier releases' saves are still read. They kept no more than the quota for the current period, so only that much counts toward a higher one, or shows as the total in `:would_fall_short`. In turn, those releases refuse a save whose current period is over its quota, in either form. One from before there were schedules also refuses any bytes that this one writes. In JSON it refuses a schedule if it reads strictly, and otherwise drops it.
 
 Calls take longer with a longer pattern, more open periods that have activity, or more bookings and changes that haven't closed. They don't with a longer jump, a longer booking or a change that's further away.
 
@@ -201,7 +201,7 @@ These hold for all rules, and for any series of calls on a tracker that's new or
 - A miss ends the streak exactly when the gap outgrows the skips, and then none in hand is lost.
 - Advancing many periods at once gives the same status as advancing one at a time.
 - A streak never carries on across more misses than there are skips in hand. Every miss since the streak's last met work period is in `gap`, whatever was done in the rest periods among them.
-- The whole status depends only on the skip settings, the allowance, the current period, and each period's total, its quota and whether it's rest. So a late report counts the same as a timely one. Order can still decide which calls are accepted: with a quota of 20, a change to 30 from today is taken before today's 20 is recorded, and refused after.
+- The whole status depends only on the skip settings, the allowance, the current period, and each period's total, its quota and whether it's rest. So among calls that were taken, a late report counts the same as a timely one, and order makes no difference. Order can still decide which calls are taken: with a quota of 20, a change to 30 from today is taken before today's 20 is recorded, and refused after.
 - With no more activity and no change to the schedule, the streak is whole for as long as the `next_due` period is open. It survives that period closing exactly when `can_skip` says so.
 - Booking, canceling or changing the goal never alters what a closed period counted for. The call leaves the streak and the record alone, unless a lower quota makes the current period met, which adds one to the streak.
 - Of those calls, only a booking or a change from the current period can alter `skips` or `gap`. That can cost the streak later: making rest of a met period reopens the gap that it paid for, and the next miss adds to that gap.

@@ -16,6 +16,7 @@ pub type ScheduleRefusal =
   | backward(first: Int, last: Int)
   | too_late(period: Int, first_open: Int)
   | already_begun(period: Int, now: Int)
+  | would_fall_short(period: Int, total: Int, quota: Int)
 
 ScheduleRefusal is Shown {
   fn text(self) -> Text {
@@ -24,6 +25,9 @@ ScheduleRefusal is Shown {
       :too_late(period, first_open) => "{Refusal.too_late(period, first_open)}"
       :already_begun(period, now) =>
         "period {period} has already begun, as the current period is {now}"
+      :would_fall_short(period, total, quota) =>
+        "period {period} is already met, and its total of {total} would fall short of a quota of "
+          + "{quota}"
     }
   }
 }
@@ -46,7 +50,7 @@ pub fn Tracker.book_time_off(edit self, range: TimeOff) fails ScheduleRefusal {
     period == range.first < first_open == @first_open()
   }
 
-  claim never (fails :already_begun(_, _))
+  claim never (fails :already_begun(_, _) | :would_fall_short(_, _, _))
   claim if fails { identical(self, old self) } else { @has_only_rescheduled(old self) }
   claim every plan: Plan, history: List<Activity> {
     if succeeds and (old self).follows(plan, history) { @follows(plan.booking(range), history) }
@@ -65,7 +69,7 @@ pub fn Tracker.cancel_time_off(edit self, range: TimeOff) fails ScheduleRefusal 
   claim succeeds == (@now < range.first <= range.last)
   claim if fails :backward(first, last) { range.first == first > last == range.last }
   claim if fails :already_begun(period, now) { period == range.first <= now == @now }
-  claim never (fails :too_late(_, _))
+  claim never (fails :too_late(_, _) | :would_fall_short(_, _, _))
   claim if fails { identical(self, old self) } else { @has_only_rescheduled(old self) }
   claim every plan: Plan, history: List<Activity> {
     if succeeds and (old self).follows(plan, history) { @follows(plan.canceling(range), history) }
@@ -86,8 +90,12 @@ pub fn Tracker.change_goal(edit self, change: GoalChange) fails ScheduleRefusal 
   spec total = total_in(old @open, old @now)
   spec would_fall_short = quota_in((old self).plan(), old @now) <= total < change.quota
   claim succeeds == (@now < change.from or (@now == change.from and not would_fall_short))
-  claim if fails reason { reason == :already_begun(change.from, @now) }
   claim (fails :already_begun(_, _)) == (change.from < @now)
+  claim if fails reason {
+    reason == :already_begun(change.from, @now)
+      or reason == :would_fall_short(@now, total, change.quota)
+  }
+
   claim if fails { identical(self, old self) } else { @has_only_rescheduled(old self) }
   claim every plan: Plan, history: List<Activity> {
     if succeeds and (old self).follows(plan, history) { @follows(plan.changing(change), history) }
@@ -100,8 +108,12 @@ pub fn Tracker.change_goal(edit self, change: GoalChange) fails ScheduleRefusal 
     follows_new_plan(old self, self, plan, plan.changing(change), history)
   }
 
-  lowers_streak = change.from == @now and @quota(@now) <= total_in(@open, @now) < change.quota
-  if change.from < @now or lowers_streak { fail :already_begun(change.from, @now) }
+  if change.from < @now { fail :already_begun(change.from, @now) }
+
+  done = total_in(@open, @now)
+  if change.from == @now and @quota(@now) <= done < change.quota {
+    fail :would_fall_short(@now, done, change.quota)
+  }
 
   @schedule.goals.put(change)
 

@@ -260,9 +260,13 @@ fn revise_both(edit tracker: Tracker, edit model: Model, revision: Revision) {
       var changed = copy model
       changed.changes[change.from] = change
 
-      // No change may lower the streak.
-      if lead < 0 or changed.count(model.now).current < model.count(model.now).current {
-        expect tracker.change_goal(change) fails _
+      if lead < 0 {
+        expect tracker.change_goal(change) fails reason
+          and reason == :already_begun(change.from, model.now)
+      } else if changed.count(model.now).current < model.count(model.now).current {
+        // No change may lower the streak.
+        expect tracker.change_goal(change) fails reason
+          and reason == :would_fall_short(model.now, model.total(model.now), change.quota)
       } else {
         tracker.change_goal(change)
         model = changed
@@ -271,7 +275,8 @@ fn revise_both(edit tracker: Tracker, edit model: Model, revision: Revision) {
     :withdraw(lead) => {
       from = model.now + lead
       if lead <= 0 {
-        expect tracker.withdraw_goal_change(from) fails _
+        expect tracker.withdraw_goal_change(from) fails reason
+          and reason == :already_begun(from, model.now)
       } else {
         tracker.withdraw_goal_change(from)
         _ = model.changes.swap_remove(from)

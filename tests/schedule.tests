@@ -290,7 +290,7 @@ test "a quota that would take a met period out of the streak has to wait until t
 
   before = copy tracker
   pattern: List<PeriodKind> = if each(false, true) { [:rest] } else { [] }
-  expect tracker.change_goal(goal(from: 3, quota: 26, pattern)) fails :already_begun(3, 3)
+  expect tracker.change_goal(goal(from: 3, quota: 26, pattern)) fails :would_fall_short(3, 25, 26)
   expect tracker == before
 
   tracker.change_goal(goal(from: 4, quota: 26, pattern))
@@ -301,9 +301,7 @@ test "a quota that a met period would fall short of is refused for that reason" 
   var tracker = Tracker(Rules { quota: 20 }, now: 0)
   tracker.record(Activity { period: 0, amount: 25 })
 
-  var words = ""
-  tracker.change_goal(goal(from: 0, quota: 30)) catch reason { words = "{reason}" }
-  expect words == "period 0 is already met, and its total of 25 would fall short of a quota of 30"
+  expect tracker.change_goal(goal(from: 0, quota: 30)) fails :would_fall_short(0, 25, 30)
   expect tracker.change_goal(goal(from: -1, quota: 30)) fails :already_begun(-1, 0)
 
   tracker.change_goal(goal(from: 0, quota: 25))
@@ -313,7 +311,7 @@ test "a quota that a met period would fall short of is refused for that reason" 
 test "a lower quota that today has met can't be put back today" {
   var tracker = on_day_three(12)
   tracker.change_goal(goal(from: 3, quota: 10))
-  expect tracker.change_goal(goal(from: 3, quota: 20)) fails :already_begun(3, 3)
+  expect tracker.change_goal(goal(from: 3, quota: 20)) fails :would_fall_short(3, 12, 20)
   expect tracker.status().current == 4
 }
 
@@ -340,7 +338,8 @@ test "the highest quota can be met today, in the first period that there is or t
   now = each(Int.min_value(), most)
   var tracker = Tracker(Rules { allowance: each(0, 1, most) }, now)
   tracker.record(Activity { period: now, amount: most - 1 })
-  expect tracker.change_goal(goal(from: now, quota: most)) fails :already_begun(_, _)
+  expect tracker.change_goal(goal(from: now, quota: most)) fails reason
+    and reason == :would_fall_short(now, most - 1, most)
   tracker.record(Activity { period: now, amount: most })
   tracker.change_goal(goal(from: now, quota: most))
   expect saved_and_read(tracker).status() is Status { current: 1, needed: 0, .. }
@@ -390,4 +389,6 @@ test "a schedule's refusals read as sentences" {
     == "period 2 is closed, as the allowance reaches back only to 3"
   expect "{ScheduleRefusal.already_begun(3, 4)}"
     == "period 3 has already begun, as the current period is 4"
+  expect "{ScheduleRefusal.would_fall_short(0, 25, 30)}"
+    == "period 0 is already met, and its total of 25 would fall short of a quota of 30"
 }
