@@ -5,7 +5,7 @@ There are none.
 
 ## Rules that must always hold
 1. A period that's still open never breaks my streak.
-2. Resting never costs me a skip or my streak, and meeting the quota in a rest period spends no skip.
+2. A rest period is never a miss and never spends a skip, whether or not it's met.
 3. My skips are spent only when they cover the whole gap. If they can't, my streak ends and I keep them all.
 4. Reporting late, within the allowance, gives me the same result as reporting on time, so long as the same calls were taken.
 5. A tracker's confirmed record never goes down. One that's rebuilt is a new tracker, and may have a lower one.
@@ -26,7 +26,7 @@ There are none.
 - A skip shows as earned or spent once no earlier work period is both open and short. No report and no passing of time takes that back. Making rest of the met period that paid for a gap, by time off or by a new pattern from today, does put its skips back in hand, with the gap unpaid.
 - A new tracker takes late activity for periods before its first one, within the allowance. Those are open and short, so its first skips wait until they've closed, been met or been booked off. With `allowance: 7` and `skip_every: 2`, a perfect first week shows no skips, and the eighth day shows 4.
 - Meeting the quota in a rest period adds to the streak, but doesn't end a gap. If the gap then grows too wide, the streak ends with the skips kept, and the rest period still counts toward the record.
-- So making rest of a met period joins the gaps on either side of it, and the skips then have to cover both together. A new pattern that makes work of today's met rest period has it pay for the gap.
+- A new pattern that makes work of today's met rest period has it pay for the gap.
 - A skip that a rest period earns while the hand is full and a gap is unpaid waits for the room that paying will make. Until then it isn't in `skips` and covers no miss, and it's forfeited if the streak ends first.
 - When a streak breaks, its skips stay in hand for the next one. Progress toward the next skip starts again.
 - A skipped period adds nothing to the streak.

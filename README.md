@@ -63,6 +63,11 @@ tracker.withdraw_goal_change(from: 21)
 - Each period is judged by its own goal, even if it's reported after another has started. The streak, the record, the skips, a gap and time off all carry over.
 - `tracker.rules` stays what the tracker started with, so ask `scheduled` about a period.
 
+## What rest promises
+**A rest period is never a miss and never spends a skip, whether or not it's met.** That goes for time off too. But resting can still leave you with a shorter streak later, in two ways:
+- **A day off can save a streak, which then spends a skip that the next one would have had.** With `skip_every: 2`, meet 0, 1, 4, 6 and 7. The first streak ends with its skip kept, that covers 5, and the streak is 3. With 2 booked off, the skip covers 3 instead, so missing 5 ends the streak. It's then 2, with a record of 3. Meeting a rest period can do the same, since that also makes a streak that skips are spent on.
+- **Making rest of a met period joins the gaps on either side of it,** since only a met work period ends a gap. With `skip_every: 1` and `max_skips: 1`, meet 0 and 2 and move to 4, and the streak is 2. If 2 is booked off after it's met, or made rest by a new pattern, 1 and 3 are one gap. That's too wide, so the streak in 4 is 0, with 1 skip kept.
+
 ## Calls
 | Call | What it does |
 |-|-|

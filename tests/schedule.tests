@@ -81,6 +81,37 @@ test "booking a met period leaves the gap that it paid for to the next work peri
   expect tracker.status() is Status { current: 5, skips: 0, gap: 0, .. }
 }
 
+test "a day off can save a streak that then spends the skip that the next one would have had" {
+  rules = Rules { quota: 20, skip_every: 2 }
+  expect having_met([0, 1, 4, 6, 7], rules).status().current == 3
+
+  var tracker = Tracker(rules, now: 0)
+  tracker.book_time_off(off(2, 2))
+  meet(edit tracker, [0, 1, 4, 6, 7])
+  expect tracker.status() is Status { current: 2, longest: 3, .. }
+}
+
+test "a met rest period can lead to a skip being spent on an earlier streak too" {
+  rules = Rules { ..weekdays, skip_every: 5 }
+  expect having_met([0, 1, 2, 3, 4, 15, 16, 18], rules).status().current == 3
+  expect having_met([0, 1, 2, 3, 4, 12, 15, 16, 18], rules).status().current == 1
+}
+
+test "making rest of a met period joins the gaps on either side of it" {
+  var worked = having_met([0, 2], Rules { quota: 20, skip_every: 1, max_skips: 1 })
+  var rested = copy worked
+  if each(false, true) {
+    rested.book_time_off(off(2, 2))
+  } else {
+    rested.change_goal(goal(from: 2, quota: 20, pattern: [:work, :work, :rest]))
+  }
+
+  worked.advance(to: 4)
+  expect worked.status().current == 2
+  rested.advance(to: 4)
+  expect rested.status() is Status { current: 0, skips: 1, .. }
+}
+
 test "part of a very long booking can be canceled, but only in the future" {
   far = 1_000_000_000_000_000
   var tracker = having_met([0])
