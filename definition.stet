@@ -38,6 +38,15 @@ internal spec fn Plan.changing(self, change: GoalChange) -> Plan {
   Plan { ..self, changes: @changes + [change] }
 }
 
+// A withdrawal is the one thing that's forgotten: it's as if no change for that period was made.
+internal spec fn Plan.withdrawing(self, from: Int) -> Plan {
+  Plan { ..self, changes: none_starting(@changes, from) }
+}
+
+internal spec fn none_starting(changes: [GoalChange], from: Int) -> [GoalChange] {
+  changes.filter(change => change.from != from)
+}
+
 internal spec fn covers(range: TimeOff, period: Int) -> Bool { range.first <= period <= range.last }
 
 internal spec fn any_covers(ranges: [TimeOff], period: Int) -> Bool {

@@ -2,7 +2,7 @@
 
 import bytes { Bytes }
 import json { Json }
-import ./definition { change_in }
+import ./definition { change_in, none_starting }
 import ./rules { PeriodKind, Positive, Rules }
 
 // A quota and a pattern that hold from the period `from` until the next change starts. As in Rules,
@@ -93,6 +93,8 @@ internal fn Goals.put(edit self, take change: GoalChange) {
 
 // Drops the change that starts in this period, if there is one.
 internal fn Goals.remove(edit self, from: Int) {
+  claim @changes == none_starting(old @changes, from)
+
   started = @started_by(from)
   if started > 0 and @changes[started - 1].from == from { @changes.remove(started - 1) }
 }

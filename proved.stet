@@ -8,14 +8,14 @@ import ./definition {
 import ./lemmas {
   closing_is_harmless, idle_stretch, misses_stay_in_the_gap, more_rest_only_holds_the_gap,
   one_more_met, open_periods_add_alike, open_periods_add_those_met, open_periods_cost_only_the_gap,
-  replays_agree,
+  replays_agree, withdrawal_keeps_the_past,
 }
 import ./streaks {
   Activity, GoalChange, Refusal, Rules, ScheduleRefusal, Scheduled, ScheduledKind, Status, TimeOff,
   Tracker, next_due_is_right, same_past, scheduled_is_right, status_is_right,
 }
 
-pub type Revision = book(TimeOff) | cancel(TimeOff) | change(GoalChange)
+pub type Revision = book(TimeOff) | cancel(TimeOff) | change(GoalChange) | withdraw(Int)
 pub type Call = record(Activity) | advance(Int) | revise(Revision)
 
 // A tracker, and the plan and the activity that it took. The functions that return one show that it
@@ -83,6 +83,11 @@ pub fn Run.revised(self, revision: Revision) -> Run fails ScheduleRefusal {
       prove quota_in(@plan.changing(change), tracker.now)
         == if change.from == tracker.now { change.quota } else { quota_in(@plan, tracker.now) }
       Run { tracker, plan: proof_only(@plan.changing(change)), taken: copy @taken }
+    }
+    :withdraw(from) => {
+      tracker.withdraw_goal_change(from)
+      proof withdrawal_keeps_the_past(@plan, from)
+      Run { tracker, plan: proof_only(@plan.withdrawing(from)), taken: copy @taken }
     }
   }
 }

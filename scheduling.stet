@@ -127,6 +127,13 @@ pub fn Tracker.withdraw_goal_change(edit self, from: Int) fails ScheduleRefusal 
   claim succeeds == (@now < from)
   claim if fails reason { reason == :already_begun(from, @now) }
   claim if fails { identical(self, old self) } else { @has_only_rescheduled(old self) }
+  claim every plan: Plan, history: List<Activity> {
+    if succeeds and (old self).follows(plan, history) { @follows(plan.withdrawing(from), history) }
+  } by {
+    withdrawal_keeps_the_past(plan, from)
+    withdrawals_agree((old self).plan(), plan, @first_open(), from)
+    follows_new_plan(old self, self, plan, plan.withdrawing(from), history)
+  }
 
   if from <= @now { fail :already_begun(from, @now) }
 

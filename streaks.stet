@@ -20,7 +20,8 @@ import ./definition {
 }
 import ./goals { Goals }
 import ./lemmas {
-  idle_stretch, open_stretch, plans_replay_alike, quiet_stretch, replay_in_two, replays_agree,
+  withdrawal_keeps_the_past, withdrawals_agree, idle_stretch, open_stretch, plans_replay_alike,
+  quiet_stretch, replay_in_two, replays_agree,
 }
 import ./rules as settings
 import ./schedule { Schedule }
