@@ -9,6 +9,26 @@ import ./definition {
 import ./rules { PeriodKind, Rules }
 import ./streaks { GoalChange }
 
+internal proof fn one_more_change(changes: [GoalChange], last: GoalChange, from: Int) {
+  spec kept = none_starting(changes, from)
+  claim none_starting(changes + [last], from)
+    == if last.from == from { kept } else { kept + [last] }
+}
+
+internal proof fn withdrawals_commute(changes: [GoalChange], a: Int, b: Int) {
+  claim none_starting(none_starting(changes, a), b) == none_starting(none_starting(changes, b), a)
+  decreases changes.size
+
+  last = changes.last() else return
+  earlier = changes[..changes.size - 1]
+  prove changes == earlier + [last]
+  withdrawals_commute(earlier, a, b)
+  one_more_change(earlier, last, a)
+  one_more_change(earlier, last, b)
+  one_more_change(none_starting(earlier, a), last, b)
+  one_more_change(none_starting(earlier, b), last, a)
+}
+
 // Leaving out the changes for one period makes no difference where none of them held.
 proof fn other_goals_stay(changes: [GoalChange], from: Int, period: Int) {
   require not (change_in(changes, period) is some(change) and change.from == from)

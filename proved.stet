@@ -7,8 +7,8 @@ import ./definition {
 }
 import ./lemmas {
   closing_is_harmless, idle_stretch, misses_stay_in_the_gap, more_rest_only_holds_the_gap,
-  one_more_met, open_periods_add_alike, open_periods_add_those_met, open_periods_cost_only_the_gap,
-  replays_agree, withdrawal_keeps_the_past,
+  one_more_change, one_more_met, open_periods_add_alike, open_periods_add_those_met,
+  open_periods_cost_only_the_gap, replays_agree, withdrawal_keeps_the_past, withdrawals_commute,
 }
 import ./streaks {
   Activity, GoalChange, Refusal, Rules, ScheduleRefusal, Scheduled, ScheduledKind, Status, TimeOff,
@@ -44,6 +44,8 @@ pub fn Run.from_scheduled_history(
 }
 
 pub fn Run.revised(self, revision: Revision) -> Run fails ScheduleRefusal {
+  claim succeeds == @takes(revision)
+  claim if succeeds { result.plan == plan_after(@plan, revision) }
   claim if succeeds {
     result.taken == @taken and result.tracker.has_only_rescheduled(@tracker)
   }
@@ -89,6 +91,27 @@ pub fn Run.revised(self, revision: Revision) -> Run fails ScheduleRefusal {
       proof withdrawal_keeps_the_past(@plan, from)
       Run { tracker, plan: proof_only(@plan.withdrawing(from)), taken: copy @taken }
     }
+  }
+}
+
+spec fn plan_after(plan: Plan, revision: Revision) -> Plan {
+  match revision {
+    :book(range) => plan.booking(range)
+    :cancel(range) => plan.canceling(range)
+    :change(change) => plan.changing(change)
+    :withdraw(from) => plan.withdrawing(from)
+  }
+}
+
+// Whether a revision is taken depends only on the open periods, and on today's quota and total.
+spec fn Run.takes(self, revision: Revision) -> Bool {
+  now = @tracker.now
+  match revision {
+    :book(range) => now - @plan.rules.allowance <= range.first <= range.last
+    :cancel(range) => now < range.first <= range.last
+    :change(change) => now < change.from
+      or (now == change.from and not (quota_in(@plan, now) <= total_of(@taken, now) < change.quota))
+    :withdraw(from) => now < from
   }
 }
 
@@ -541,6 +564,94 @@ spec fn are_alike_before(a: Tracker, b: Tracker, end: Int) -> Bool {
   every period in Int.min_value()..end {
     a.scheduled(period) == b.scheduled(period) and a.needed_in(period) == b.needed_in(period)
   }
+}
+
+// Withdrawing alters neither the streak, the record nor the skips, and no period before the one
+// that it names. So it leaves every open period alone. `closed_periods_stay` covers the closed
+// ones.
+pub fn withdrawing_is_safe(run: Run, from: Int) -> ProofOnly<Bool> {
+  claim result
+
+  later = run.revised(:withdraw(from)) catch _ { return proof_only(from <= run.tracker.now) }
+  before = run.tracker.status()
+  after = later.tracker.status()
+
+  _ = revising_is_safe(run, :withdraw(from))
+  proof withdrawal_keeps_the_past(run.plan, from)
+  proof_only(
+    from > run.tracker.now
+      and after.standing() == before.standing()
+      and after.confirmed_longest == before.confirmed_longest
+      and are_alike_before(run.tracker, later.tracker, from)
+  )
+}
+
+// Two runs make the same calls, except that one never makes a change for the period `from`. Once
+// the other has withdrawn its own, they give the same answers.
+pub fn withdrawn_is_as_if_never_made(start: Run, from: Int, calls: [Call]) -> ProofOnly<Bool> {
+  claim result
+
+  if from <= start.tracker.now { return proof_only(true) }
+  var made = copy start
+  var unmade = start.revised(:withdraw(from)) catch _ { return proof_only(false) }
+  for call in calls {
+    invariant lacks_only_changes_for(unmade, made, from)
+
+    // After this, it would be too late to withdraw.
+    if call is :advance(to) and to >= from { break }
+    (made, unmade) = both_after(made, unmade, from, call)
+  }
+
+  withdrawn = made.revised(:withdraw(from)) catch _ { return proof_only(false) }
+  a = withdrawn.tracker.status()
+  b = unmade.tracker.status()
+
+  _ = late_is_as_good_as_timely(withdrawn, unmade)
+  proof status_is_right(withdrawn.tracker, withdrawn.plan, withdrawn.taken)
+  proof status_is_right(unmade.tracker, unmade.plan, unmade.taken)
+  proof scheduled_is_right(withdrawn.tracker, withdrawn.plan, withdrawn.taken)
+  proof scheduled_is_right(unmade.tracker, unmade.plan, unmade.taken)
+  proof_only(a == b and are_alike_before(withdrawn.tracker, unmade.tracker, Int.max_value() + 1))
+}
+
+spec fn lacks_only_changes_for(unmade: Run, made: Run, from: Int) -> Bool {
+  unmade.tracker.now == made.tracker.now < from
+    and unmade.taken == made.taken
+    and unmade.plan == made.plan.withdrawing(from)
+}
+
+// Makes a call in both runs, or just in the first if it's a change for the period `from`.
+fn both_after(made: Run, unmade: Run, from: Int, call: Call) -> (Run, Run) {
+  proved require lacks_only_changes_for(unmade, made, from)
+  proved require not (call is :advance(to) and to >= from)
+  claim lacks_only_changes_for(result.1, result.0, from)
+
+  if call is :revise(revision) { return both_revised(made, unmade, from, revision) }
+  (made.after_call(call) catch _ { copy made }, unmade.after_call(call) catch _ { copy unmade })
+}
+
+fn both_revised(made: Run, unmade: Run, from: Int, revision: Revision) -> (Run, Run) {
+  proved require lacks_only_changes_for(unmade, made, from)
+  claim lacks_only_changes_for(result.1, result.0, from)
+
+  proof withdrawal_keeps_the_past(made.plan, from)
+  proof withdrawal_can_wait(made.plan, from, revision)
+  next = made.revised(revision) catch _ { copy made }
+  if revision is :change(change) and change.from == from { return (next, copy unmade) }
+  (next, unmade.revised(revision) catch _ { copy unmade })
+}
+
+// Withdrawing after a revision is the same as before it, unless it's a change for that period.
+proof fn withdrawal_can_wait(plan: Plan, from: Int, revision: Revision) {
+  claim plan_after(plan, revision).withdrawing(from)
+    == if starts_in(revision, from) {
+      plan.withdrawing(from)
+    } else {
+      plan_after(plan.withdrawing(from), revision)
+    }
+
+  if revision is :withdraw(other) { withdrawals_commute(plan.changes, from, other) }
+  if revision is :change(change) { one_more_change(plan.changes, change, from) }
 }
 
 // Changing the schedule alters neither what a closed period asked for, nor the standing after it.
