@@ -502,8 +502,9 @@ pub fn revising_is_safe(run: Run, revision: Revision) -> ProofOnly<Bool> {
   proof_only(is_safe)
 }
 
-// A change from today is taken unless today is met and would fall short of it. Today then has its
-// quota and pattern, any time off stays, and all that was ever recorded for today counts.
+// A change from today is taken unless today is met and would fall short of it, and a refusal gives
+// today's whole total. If it's taken, today has its quota and pattern, any time off stays, and all
+// that was ever recorded for today counts.
 pub fn a_goal_can_start_today(run: Run, change: GoalChange) -> ProofOnly<Bool> {
   claim result
 
@@ -515,7 +516,13 @@ pub fn a_goal_can_start_today(run: Run, change: GoalChange) -> ProofOnly<Bool> {
   spec total = total_of(taken, now)
   spec would_fall_short = quota_in(plan, now) <= total < change.quota
   var later = copy tracker
-  later.change_goal(change) catch _ { return proof_only(would_fall_short) }
+  later.change_goal(change) catch reason {
+    :would_fall_short(period, given, quota) = reason else return proof_only(false)
+    return proof_only(
+      would_fall_short and period == now and given == total and quota == change.quota
+    )
+  }
+
   today = later.scheduled(now) else return proof_only(false)
   needed = later.status().needed
   spec kind: ScheduledKind = if is_off(plan.leave, now) {
@@ -669,8 +676,14 @@ pub fn closed_periods_stay(run: Run, revision: Revision, period: Int) -> ProofOn
   proof_only(is_unchanged)
 }
 
-// Time off is never due, and it costs nothing when it closes, however much of it there is.
-pub fn time_off_is_never_a_miss(run: Run, to: Int) -> ProofOnly<Bool> {
+// This is rest of either kind. It names time off itself, so that the laws don't leave that to
+// `rests_in`.
+spec fn is_rest_or_off(plan: Plan, period: Int) -> Bool {
+  rests_in(plan, period) or is_off(plan.leave, period)
+}
+
+// Rest is never due, and it costs nothing when it closes, however much of it there is.
+pub fn rest_is_never_a_miss(run: Run, to: Int) -> ProofOnly<Bool> {
   claim result
 
   Run { tracker, taken, .. } = run
@@ -678,9 +691,9 @@ pub fn time_off_is_never_a_miss(run: Run, to: Int) -> ProofOnly<Bool> {
   later.advance(to) catch _ { return proof_only(to < tracker.now) }
   before = tracker.status()
   after = later.status()
-  spec is_due_off = before.next_due is some(due) and is_off(run.plan.leave, due.period)
-  spec is_all_off = every period in tracker.first_open()..later.first_open() {
-    is_off(run.plan.leave, period)
+  spec is_rest_due = before.next_due is some(due) and is_rest_or_off(run.plan, due.period)
+  spec is_all_rest = every period in tracker.first_open()..later.first_open() {
+    is_rest_or_off(run.plan, period)
   }
 
   proof next_due_is_right(tracker, run.plan, taken)
@@ -690,12 +703,12 @@ pub fn time_off_is_never_a_miss(run: Run, to: Int) -> ProofOnly<Bool> {
 
   _ = waiting_is_safe(run, to)
   proof_only(
-    not is_due_off and if is_all_off { after.standing() == before.standing() } else { true }
+    not is_rest_due and if is_all_rest { after.standing() == before.standing() } else { true }
   )
 }
 
-// Activity in a period of time off spends no skip, and pays for no miss.
-pub fn time_off_spends_no_skip(run: Run, activity: Activity) -> ProofOnly<Bool> {
+// Activity in a rest period spends no skip, and pays for no miss.
+pub fn rest_spends_no_skip(run: Run, activity: Activity) -> ProofOnly<Bool> {
   claim result
 
   var later = copy run.tracker
@@ -706,7 +719,18 @@ pub fn time_off_spends_no_skip(run: Run, activity: Activity) -> ProofOnly<Bool> 
 
   prove if is_off(run.plan.leave, activity.period) { rests_in(run.plan, activity.period) }
   _ = reporting_is_safe(run, activity)
-  proof_only(if is_off(run.plan.leave, activity.period) { is_free } else { true })
+  proof_only(if is_rest_or_off(run.plan, activity.period) { is_free } else { true })
+}
+
+// Wherever a rest period comes in a history, open or closed and met or not, the streak and the
+// skips after it are at least what they were before it, and the gap is the same. So this also
+// covers one that a lower quota met, or that came from a log.
+pub proof fn rest_takes_nothing(run: Run, period: Int) {
+  require is_rest_or_off(run.plan, period)
+
+  spec before = standing_before(run.plan, run.taken, run.tracker.now, period)
+  spec after = standing_before(run.plan, run.taken, run.tracker.now, period + 1)
+  claim after.streak >= before.streak and after.skips >= before.skips and after.gap == before.gap
 }
 
 // The skips in hand covered every miss, no more than one went on each, and the streak goes on.
