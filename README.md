@@ -208,16 +208,18 @@ These hold for all rules, and for any series of calls on a tracker that's new or
 - A streak never carries on across more misses than there are skips in hand. Every miss since the streak's last met work period is in `gap`, whatever was done in the rest periods among them.
 - The whole status depends only on the skip settings, the allowance, the current period, and each period's total, its quota and whether it's rest. So among calls that were taken, a late report counts the same as a timely one, and order makes no difference. Order can still decide which calls are taken: with a quota of 20, a change to 30 from today is taken before today's 20 is recorded, and refused after.
 - With no more activity and no change to the schedule, the streak is whole for as long as the `next_due` period is open. It survives that period closing exactly when `can_skip` says so.
-- Booking, canceling or changing the goal never alters what a closed period counted for. The call leaves the streak and the record alone, unless a lower quota makes the current period met, which adds one to the streak.
+- Booking, canceling, changing the goal or withdrawing a change never alters what a closed period counted for. The call leaves the streak and the record alone, unless a lower quota makes the current period met, which adds one to the streak.
 - Of those calls, only a booking or a change from the current period can alter `skips` or `gap`. That can cost the streak later: making rest of a met period reopens the gap that it paid for, and the next miss adds to that gap.
-- A change from the current period is taken unless that period is met and its total is below the new quota. The period then has the new quota and pattern, and stays time off if it was. All its activity counts toward the new quota.
+- A change from the current period is taken unless that period is met and its total is below the new quota, and then the refusal gives that period, total and quota. If it's taken, the period has the new quota and pattern, and stays time off if it was. All its activity counts toward the new quota.
 - A change makes no difference to an earlier period's quota, its kind or what it needs, even if its activity is reported afterwards.
-- Time off is never due. It costs nothing when it closes, and activity in it spends no skip.
+- Once a change is withdrawn, the status and every period's quota, kind and needed amount are as if no change had been made for its period, whatever calls came in between.
+- Withdrawing alters neither the streak, the record, the skips nor the gap, nor any period before the one that it names.
+- A rest period is never due, and costs nothing when it closes. Met or not, it's never a miss and never spends a skip. That doesn't say that a streak is as long with rest as without it (see "What rest promises").
 
 **The numbers and the calls:**
-- Every field of the status, and each period's needed amount, quota and kind, is what you get by reading all the accepted activity, bookings, cancellations and changes one period at a time (definition.stet).
+- Every field of the status, and each period's needed amount, quota and kind, is what you get by reading all the accepted activity, bookings, cancellations and changes that weren't withdrawn, one period at a time (definition.stet).
 - `skips` is never more than `max_skips`, and the confirmed record never goes down. Both hold for a tracker from any save.
-- `record`, `advance` and the three calls that change the schedule refuse exactly what's described above, and a refusal changes nothing. `from_history` refuses just a log with future or negative activity, and `from_scheduled_history` just that or a backward range. The reason that each of them gives is true.
+- `record`, `advance` and the four calls that change the schedule refuse exactly what's described above, and a refusal changes nothing. `from_history` refuses just a log with future or negative activity, and `from_scheduled_history` just that or a backward range. The reason that each of them gives is true, and a new goal is `:already_begun` just when it starts before the current period.
 - A tracker keeps no time off for a closed period, and no change of goal whose last period has closed.
 - Nothing overflows, and a call panics only if a count passes 2^63 - 1. Building `Rules` or a `GoalChange` with a number that's out of range still panics in your own code.
 - Turning a tracker into its saved fields and back loses nothing, and is refused only if its record or its skips are above 2^62. Those fields come back the same through `json.try_decode` and `bytes.try_decode` (saving.stet).
@@ -228,7 +230,9 @@ Reading a saved tracker refuses a missing field other than `skip_every`, `max_sk
 ## What's only tested
 - The whole trip from a tracker to JSON or bytes and back, whose two halves are proved separately, and reading with `json.decode_strict`.
 - That earlier releases' saves are still read, and that a missing or misspelled field is refused (tests/saving.tests).
+- That a save has no trace of a withdrawn change, in either form (tests/model.tests).
 - That no call takes longer for a long booking or a distant change (tests/schedule.tests and test/large_schedule.stet).
 - The examples of keeping a log, changing the settings and dealing with a wrong clock, exactly as they're shown (tests/readme.tests).
+- The two ways in which rest can leave a shorter streak (tests/schedule.tests).
 - The wording of refusals, and which reason is given when two apply.
 - That definition.stet means what "Rules" says above, such as when a skip is earned. The tests compare every field with a slow model that's written separately (tests/model.tests).
