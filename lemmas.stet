@@ -9,7 +9,7 @@ import ./definition {
 import ./rules { PeriodKind, Rules }
 import ./streaks { GoalChange }
 
-internal proof fn one_more_change(changes: [GoalChange], last: GoalChange, from: Int) {
+proof fn one_more_change(changes: [GoalChange], last: GoalChange, from: Int) {
   spec kept = none_starting(changes, from)
   claim none_starting(changes + [last], from)
     == if last.from == from { kept } else { kept + [last] }
@@ -68,6 +68,7 @@ proof fn earlier_goal_carries_on(changes: [GoalChange], from: Int, period: Int) 
     goal_carries_on(none_starting(changes, from), from - 1, period)
     other_goals_stay(changes, from, from - 1)
   } else {
+    // None of them held here, so nothing changes.
     other_goals_stay(changes, from, period)
   }
 }
@@ -92,6 +93,8 @@ internal proof fn withdrawals_agree(a: Plan, b: Plan, first_open: Int, from: Int
     }
   } by {
     earlier_goal_carries_on(a.changes, from, period)
+
+    // Both fall back on the goal of the period before `from`, which they agree on.
     earlier_goal_carries_on(b.changes, from, period)
   }
 }

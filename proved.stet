@@ -7,8 +7,8 @@ import ./definition {
 }
 import ./lemmas {
   closing_is_harmless, idle_stretch, misses_stay_in_the_gap, more_rest_only_holds_the_gap,
-  one_more_change, one_more_met, open_periods_add_alike, open_periods_add_those_met,
-  open_periods_cost_only_the_gap, replays_agree, withdrawal_keeps_the_past, withdrawals_commute,
+  one_more_met, open_periods_add_alike, open_periods_add_those_met, open_periods_cost_only_the_gap,
+  replays_agree, withdrawal_keeps_the_past, withdrawals_commute,
 }
 import ./streaks {
   Activity, GoalChange, Refusal, Rules, ScheduleRefusal, Scheduled, ScheduledKind, Status, TimeOff,
@@ -491,7 +491,6 @@ pub fn revising_is_safe(run: Run, revision: Revision) -> ProofOnly<Bool> {
       prove standing_before(later.plan, run.taken, now, now + 1)
         == if met.has(now) { on_met(run.plan.rules, past, rests_in(later.plan, now)) } else { past }
       prove after.current == before.current + (if is_newly_met { 1 } else { 0 })
-      prove after.confirmed_longest == before.confirmed_longest
     } else {
       prove settled_later == settled
       same_past(run.plan, run.taken, later.plan, run.taken, now, settled)
@@ -614,8 +613,6 @@ pub fn withdrawn_is_as_if_never_made(start: Run, from: Int, calls: [Call]) -> Pr
   b = unmade.tracker.status()
 
   _ = late_is_as_good_as_timely(withdrawn, unmade)
-  proof status_is_right(withdrawn.tracker, withdrawn.plan, withdrawn.taken)
-  proof status_is_right(unmade.tracker, unmade.plan, unmade.taken)
   proof scheduled_is_right(withdrawn.tracker, withdrawn.plan, withdrawn.taken)
   proof scheduled_is_right(unmade.tracker, unmade.plan, unmade.taken)
   proof_only(a == b and are_alike_before(withdrawn.tracker, unmade.tracker, Int.max_value() + 1))
@@ -658,7 +655,6 @@ proof fn withdrawal_can_wait(plan: Plan, from: Int, revision: Revision) {
     }
 
   if revision is :withdraw(other) { withdrawals_commute(plan.changes, from, other) }
-  if revision is :change(change) { one_more_change(plan.changes, change, from) }
 }
 
 // Changing the schedule alters neither what a closed period asked for, nor the standing after it.
