@@ -8,12 +8,13 @@ import ./definition {
 import ./lemmas {
   closing_is_harmless, idle_stretch, misses_stay_in_the_gap, more_rest_only_holds_the_gap,
   one_more_met, open_periods_add_alike, open_periods_add_those_met, open_periods_cost_only_the_gap,
-  replays_agree, withdrawal_keeps_the_past, withdrawals_commute,
+  replays_agree,
 }
 import ./streaks {
   Activity, GoalChange, Refusal, Rules, ScheduleRefusal, Scheduled, ScheduledKind, Status, TimeOff,
   Tracker, next_due_is_right, same_past, scheduled_is_right, status_is_right,
 }
+import ./withdrawals { withdrawal_keeps_the_past, withdrawals_commute }
 
 pub type Revision = book(TimeOff) | cancel(TimeOff) | change(GoalChange) | withdraw(Int)
 pub type Call = record(Activity) | advance(Int) | revise(Revision)

@@ -20,12 +20,12 @@ import ./definition {
 }
 import ./goals { Goals }
 import ./lemmas {
-  withdrawal_keeps_the_past, withdrawals_agree, idle_stretch, open_stretch, plans_replay_alike,
-  quiet_stretch, replay_in_two, replays_agree,
+  idle_stretch, open_stretch, plans_replay_alike, quiet_stretch, replay_in_two, replays_agree,
 }
 import ./rules as settings
 import ./schedule { Schedule }
 import ./tally { Tally, add_counts }
+import ./withdrawals { withdrawal_keeps_the_past, withdrawals_agree }
 
 pub type Rules = settings.Rules
 pub type PeriodKind = settings.PeriodKind
