@@ -4,6 +4,7 @@
 import bytes
 import json
 import streaks { Activity, Due, GoalChange, PeriodKind, Rules, Scheduled, Status, TimeOff, Tracker }
+import ./helpers { saved_and_read }
 
 // Nothing happens before this period.
 const dawn = -10
@@ -203,17 +204,12 @@ fn take_step(edit tracker: Tracker, edit model: Model, step: Step) {
   }
 }
 
-fn expect_to_read_back(tracker: Tracker) {
-  expect json.try_decode<Tracker>(json.encode(tracker)) == tracker
-  expect bytes.try_decode<Tracker>(bytes.encode(tracker)) == tracker
-}
-
 test "a tracker agrees with the model after each call" (small: SmallRules, steps: Steps) {
   rules = small.rules()
   var tracker = Tracker(rules, now: -5), model = Model { rules, now: -5 }
   for step in steps {
     take_step(edit tracker, edit model, step)
-    expect_to_read_back(tracker)
+    _ = saved_and_read(tracker)
   }
 
   expect Tracker.from_history(rules, model.log.reversed(), model.now) == tracker
@@ -292,9 +288,9 @@ test "a tracker agrees with the model as its schedule changes" (small: SmallRule
   var tracker = Tracker(rules, now: -5), model = Model { rules, now: -5 }
   for (revision, step) in turns {
     revise_both(edit tracker, edit model, revision)
-    expect_to_read_back(tracker)
+    _ = saved_and_read(tracker)
     take_step(edit tracker, edit model, step)
-    expect_to_read_back(tracker)
+    _ = saved_and_read(tracker)
   }
 
   time_off = model.time_off.map(period => TimeOff { first: period, last: period })
@@ -356,7 +352,7 @@ test "every change from today agrees with the model, whatever is recorded before
       var tracker = copy start, model = copy start_model
       revise_both(edit tracker, edit model, first)
       revise_both(edit tracker, edit model, second)
-      expect_to_read_back(tracker)
+      _ = saved_and_read(tracker)
       for step in [Step.record(1, 2), :record(0, 1), :advance(1), :record(1, 1), :advance(1)] {
         take_step(edit tracker, edit model, step)
       }

@@ -3,6 +3,7 @@
 import streaks {
   Activity, GoalChange, NonNegative, Positive, Rules, Scheduled, Status, TimeOff, Tracker, WentBack,
 }
+import ./helpers { Reporting, meet, span }
 
 data Habit {
   tracker: Tracker,
@@ -75,21 +76,20 @@ fn Habit.recover(edit self, today: Int) -> List<Activity> {
 
 // The README's examples end here.
 
-fn new_habit(rules: Rules) -> Habit { Habit { tracker: Tracker(rules, now: 0) } }
-
-// Moves to each period from `first` to `last`, and records 20 in it.
-fn meet(edit habit: Habit, first: Int, last: Int) {
-  for period in first..=last {
-    habit.tracker.advance(to: period)
-    habit.record(Activity { period, amount: 20 })
+Habit is Reporting {
+  fn report_on_time(edit self, activity: Activity) {
+    @tracker.advance(to: activity.period)
+    @record(activity)
   }
 }
+
+fn new_habit(rules: Rules) -> Habit { Habit { tracker: Tracker(rules, now: 0) } }
 
 test "a new allowance keeps the time off, and may lower the confirmed record" {
   var habit = new_habit(Rules { quota: 20 })
   habit.book_time_off(TimeOff { first: 100, last: 109 })
-  meet(edit habit, first: 0, last: 99)
-  meet(edit habit, first: 110, last: 199)
+  meet(edit habit, span(0, 99))
+  meet(edit habit, span(110, 199))
   habit.tracker.advance(to: 200)
   expect habit.tracker.status() is Status { current: 190, confirmed_longest: 190, .. }
 
@@ -119,7 +119,7 @@ test "the log follows a cancellation and a withdrawal that reach the last period
 
 test "a streak that a wrong clock ended can be recovered from the log" {
   var habit = new_habit(Rules { quota: 20, allowance: 1 })
-  meet(edit habit, first: 0, last: 99)
+  meet(edit habit, span(0, 99))
   habit.tracker.advance(to: 464)
   expect habit.tracker.status().current == 0
   expect habit.tracker.advance(to: 100) fails WentBack { now: 464, to: 100 }
@@ -136,7 +136,7 @@ test "a streak that a wrong clock ended can be recovered from the log" {
 
 test "a long jump waits until the date is confirmed" {
   var habit = new_habit(Rules { quota: 20, allowance: 1 })
-  meet(edit habit, first: 0, last: 99)
+  meet(edit habit, span(0, 99))
 
   before = copy habit
   expect not habit.catch_up(today: each(107, 464, Int.max_value()))
@@ -150,7 +150,7 @@ test "a long jump waits until the date is confirmed" {
 
 test "plans that were made under a wrong date can be taken back after recovering" {
   var habit = new_habit(Rules { quota: 20 })
-  meet(edit habit, first: 0, last: 99)
+  meet(edit habit, span(0, 99))
   var twin = copy habit
   twin.tracker.advance(to: 100)
 

@@ -1,31 +1,8 @@
-import bytes
-import json
 import streaks {
   Activity, Due, GoalChange, PeriodKind, Refusal, Rules, ScheduleRefusal, Scheduled, Status,
   TimeOff, Tracker,
 }
-
-const weekdays = Rules { pattern: [:work, :work, :work, :work, :work, :rest, :rest] }
-
-fn off(first: Int, last: Int) -> TimeOff { TimeOff { first, last } }
-
-fn goal(from: Int, quota: Int, pattern: List<PeriodKind> = []) -> GoalChange {
-  GoalChange { from, quota, pattern }
-}
-
-// Moves to each period, and records the quota that the tracker started with.
-fn meet(edit tracker: Tracker, periods: [Int]) {
-  for period in periods {
-    tracker.advance(to: period)
-    tracker.record(Activity { period, amount: tracker.rules.quota })
-  }
-}
-
-fn having_met(periods: [Int], rules: Rules = Rules {}) -> Tracker {
-  var tracker = Tracker(rules, now: 0)
-  meet(edit tracker, periods)
-  tracker
-}
+import ./helpers { goal, having_met, meet, off, saved_and_read, weekdays }
 
 test "a streak carries on across time off" {
   var tracker = having_met([0, 1, 2, 3, 4], weekdays)
@@ -34,7 +11,7 @@ test "a streak carries on across time off" {
   expect tracker.scheduled(12)?.kind == :time_off
   expect tracker.scheduled(19)?.kind == :rest
   expect tracker.scheduled(21)?.kind == :work
-  meet(edit tracker, [21])
+  meet(edit tracker, [21], amount: 1)
   expect tracker.status().current == 6
 }
 
@@ -60,13 +37,13 @@ test "a gap runs on across time off, even if that's met" {
   var tracker = having_met([0, 1], Rules { skip_every: 2 })
   tracker.advance(to: 3)
   tracker.book_time_off(off(3, 5))
-  meet(edit tracker, [4])
+  meet(edit tracker, [4], amount: 1)
   tracker.advance(to: 6)
   expect tracker.status() is Status { current: 3, skips: 1, gap: 1, .. }
   expect tracker.status().next_due == Due { period: 6, amount: 1, can_skip: false }
 
   var missed = copy tracker
-  meet(edit tracker, [6])
+  meet(edit tracker, [6], amount: 1)
   expect tracker.status() is Status { current: 4, skips: 1, gap: 0, .. }
   missed.advance(to: 7)
   expect missed.status() is Status { current: 0, longest: 3, skips: 1, gap: 0, .. }
@@ -77,7 +54,7 @@ test "booking a met period leaves the gap that it paid for to the next work peri
   expect tracker.status() is Status { current: 4, skips: 0, gap: 0, .. }
   tracker.book_time_off(off(4, 4))
   expect tracker.status() is Status { current: 4, skips: 1, gap: 1, .. }
-  meet(edit tracker, [5])
+  meet(edit tracker, [5], amount: 1)
   expect tracker.status() is Status { current: 5, skips: 0, gap: 0, .. }
 }
 
@@ -126,7 +103,7 @@ test "part of a very long booking can be canceled, but only in the future" {
   expect tracker.cancel_time_off(off(3, 2)) fails :backward(3, 2)
   expect tracker == before
 
-  meet(edit tracker, [5, 6, far + 1])
+  meet(edit tracker, [5, 6, far + 1], amount: 1)
   expect tracker.status().current == 4
 }
 
@@ -134,12 +111,12 @@ test "time off can cover every period that there is" {
   first = Int.min_value()
   last = Int.max_value()
   var tracker = Tracker(Rules { allowance: each(0, 1, last) }, now: first)
-  meet(edit tracker, [first])
+  meet(edit tracker, [first], amount: 1)
   tracker.book_time_off(off(first, last))
   expect tracker.status().next_due is none
   tracker.cancel_time_off(off(last, last))
   expect tracker.status().next_due?.period == last
-  meet(edit tracker, [last])
+  meet(edit tracker, [last], amount: 1)
   expect tracker.status() is Status { current: 2, next_due: none, .. }
 }
 
@@ -278,12 +255,6 @@ test "a second change from today replaces the first, and leaves time off and lat
   expect tracker.status().next_due == Due { period: 2, amount: 15, can_skip: false }
   expect tracker.scheduled(3)?.quota == 40
   expect tracker.cancel_time_off(off(1, 1)) fails :already_begun(1, 1)
-}
-
-fn saved_and_read(tracker: Tracker) -> Tracker {
-  back = json.decode_strict<Tracker>(json.encode(tracker))
-  expect back == tracker and bytes.try_decode<Tracker>(bytes.encode(tracker)) == tracker
-  back
 }
 
 test "a change that has today met pays for the gap, and is saved" {

@@ -1,27 +1,14 @@
 import bytes
 import json
 import streaks { Activity, Due, GoalChange, PeriodKind, Rules, Scheduled, Status, TimeOff, Tracker }
-
-const twenty = Rules { quota: 20 }
-
-fn goal(from: Int, quota: Int, pattern: List<PeriodKind> = []) -> GoalChange {
-  GoalChange { from, quota, pattern }
-}
-
-// Moves to each period up to and including `last`, and records this much in it.
-fn record_through(edit tracker: Tracker, last: Int, amount: Int) {
-  for period in tracker.now..=last {
-    tracker.advance(to: period)
-    tracker.record(Activity { period, amount })
-  }
-}
+import ./helpers { goal, meet, off, span, twenty }
 
 test "a change that was withdrawn doesn't end a later one" {
   var tracker = Tracker(twenty, now: 0)
   tracker.change_goal(goal(from: 7, quota: 30))
   tracker.withdraw_goal_change(from: 7)
   tracker.change_goal(goal(from: 0, quota: 10))
-  record_through(edit tracker, last: 7, amount: 12)
+  meet(edit tracker, span(0, 7), amount: 12)
   tracker.advance(to: 8)
   expect tracker.status().current == 8
   expect tracker.status().next_due == Due { period: 8, amount: 10, can_skip: false }
@@ -33,7 +20,7 @@ test "the goal before a withdrawn change holds, and one that it had replaced doe
   tracker.change_goal(goal(from: 5, quota: 40))
   tracker.change_goal(goal(from: 5, quota: 50, pattern: [:rest]))
   tracker.change_goal(goal(from: 9, quota: 60))
-  tracker.book_time_off(TimeOff { first: 6, last: 6 })
+  tracker.book_time_off(off(6, 6))
   tracker.withdraw_goal_change(from: 5)
   expect tracker.scheduled(5) == Scheduled { quota: 30, kind: :work }
   expect tracker.scheduled(6) == Scheduled { quota: 30, kind: :time_off }
@@ -57,7 +44,7 @@ test "a change can't be withdrawn once its period has begun" {
 
 test "withdrawing a change keeps the streak and the skips, and a save has no trace of it" {
   var tracker = Tracker(Rules { ..twenty, skip_every: 2 }, now: 0)
-  record_through(edit tracker, last: 1, amount: 20)
+  meet(edit tracker, [0, 1])
   unchanged = copy tracker
   tracker.change_goal(goal(from: 2, quota: 20, pattern: [:rest]))
   expect tracker.status().next_due is none
