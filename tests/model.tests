@@ -4,12 +4,11 @@
 import bytes
 import json
 import streaks { Activity, Due, GoalChange, PeriodKind, Rules, Scheduled, Status, TimeOff, Tracker }
+import ./generated { Few, Revision, SmallRules, Step, longest_pattern, range_ahead }
 import ./helpers { saved_and_read }
 
 // Nothing happens before this period.
 const dawn = -10
-
-const longest_pattern = 4
 
 data Model {
   rules: Rules,
@@ -129,32 +128,6 @@ fn Model.status(self) -> Status {
   }
 }
 
-// The numbers are small so that streaks, gaps and limits run into each other.
-type Few = Int where 0 <= it <= 3
-type Pattern = List<PeriodKind> where it.size <= longest_pattern
-
-data SmallRules {
-  extra_quota: Few,
-  pattern: Pattern,
-  skip_every: Few,
-  max_skips: Few?,
-  allowance: Few,
-}
-
-fn SmallRules.rules(self) -> Rules {
-  Rules {
-    quota: 1 + @extra_quota,
-    pattern: @pattern,
-    skip_every: if @skip_every == 0 { none } else { @skip_every },
-    max_skips: @max_skips,
-    allowance: @allowance,
-  }
-}
-
-type Lateness = Int where -1 <= it <= 4
-type Amount = Int where -1 <= it <= 4
-type Step = record(Lateness, Amount) | advance(Lateness) | keep_up(Few)
-
 // The model's time grows with the cube of this limit.
 type Steps = List<Step> where it.size <= 48
 
@@ -215,26 +188,12 @@ test "a tracker agrees with the model after each call" (small: SmallRules, steps
   expect Tracker.from_history(rules, model.log.reversed(), model.now) == tracker
 }
 
-// How far after the current period something begins, and how far after that a range ends.
-type Lead = Int where -4 <= it <= 5
-type Reach = Int where -1 <= it <= 5
-
-type Revision =
-  | book(Lead, Reach)
-  | cancel(Lead, Reach)
-  | change(Lead, Few, Pattern)
-  | withdraw(Lead)
-
 type Turns = List<(Revision, Step)> where it.size <= 32
-
-fn Model.range(self, lead: Lead, reach: Reach) -> TimeOff {
-  TimeOff { first: @now + lead, last: @now + lead + reach }
-}
 
 fn revise_both(edit tracker: Tracker, edit model: Model, revision: Revision) {
   match revision {
     :book(lead, reach) => {
-      range = model.range(lead, reach)
+      range = range_ahead(model.now, lead, reach)
       if reach < 0 or model.is_closed(range.first) {
         expect tracker.book_time_off(range) fails _
       } else {
@@ -243,7 +202,7 @@ fn revise_both(edit tracker: Tracker, edit model: Model, revision: Revision) {
       }
     }
     :cancel(lead, reach) => {
-      range = model.range(lead, reach)
+      range = range_ahead(model.now, lead, reach)
       if reach < 0 or lead <= 0 {
         expect tracker.cancel_time_off(range) fails _
       } else {

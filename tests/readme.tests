@@ -3,6 +3,7 @@
 import streaks {
   Activity, GoalChange, NonNegative, Positive, Rules, Scheduled, Status, TimeOff, Tracker, WentBack,
 }
+import ./generated { Call, Few, Settings, SmallRules, range_ahead }
 import ./helpers { Reporting, meet, span }
 
 data Habit {
@@ -165,70 +166,55 @@ test "plans that were made under a wrong date can be taken back after recovering
   expect habit == twin
 }
 
-// The numbers are small so that bookings, cancellations and changes run into each other.
-type Few = Int where 0 <= it <= 3
-type Lead = Int where -2 <= it <= 4
-
-type Call =
-  | record(Lead, Few)
-  | advance(Few)
-  | book(Lead, Few)
-  | cancel(Lead, Few)
-  | change(Lead, Few, is_rest: Bool)
-  | withdraw(Lead)
-
 fn Habit.make(edit self, call: Call) {
   now = @tracker.now
   match call {
-    :record(lateness, amount) => @record(Activity { period: now - lateness, amount })
-    :advance(periods) => @tracker.advance(to: now + periods)
-    :book(lead, reach) => @book_time_off(TimeOff { first: now + lead, last: now + lead + reach })
-    :cancel(lead, reach) =>
-      @cancel_time_off(TimeOff { first: now + lead, last: now + lead + reach })
-    :change(lead, extra_quota, is_rest) => @change_goal(GoalChange {
-      from: now + lead,
-      quota: 1 + extra_quota,
-      pattern: if is_rest { [:rest] } else { [] },
-    })
-    :withdraw(lead) => @withdraw_goal_change(from: now + lead)
+    :step(:record(lateness, amount)) => @record(Activity { period: now - lateness, amount })
+    :step(:advance(periods)) => @tracker.advance(to: now + periods)
+    :step(:keep_up(periods)) => for period in now..=now + periods {
+      today = @tracker.scheduled(period) else panic("the current period is open")
+      @record(Activity { period, amount: today.quota })
+      @tracker.advance(to: period + 1)
+    }
+    :revise(:book(lead, reach)) => @book_time_off(range_ahead(now, lead, reach))
+    :revise(:cancel(lead, reach)) => @cancel_time_off(range_ahead(now, lead, reach))
+    :revise(:change(lead, extra_quota, pattern)) =>
+      @change_goal(GoalChange { from: now + lead, quota: 1 + extra_quota, pattern })
+    :revise(:withdraw(lead)) => @withdraw_goal_change(from: now + lead)
   }
 }
 
-data Settings { skip_every: Few, max_skips: Few?, allowance: Few }
-
-fn Settings.rules(self) -> Rules {
-  skip_every = Positive.of(@skip_every)
-  Rules { quota: 2, skip_every, max_skips: @max_skips, allowance: @allowance }
-}
-
 test "new settings give the tracker that would have had them all along" (
-  a: Settings,
-  b: Settings,
+  small: SmallRules,
+  settings: Settings,
   calls: List<Call>,
 ) {
+  a = small.rules()
+  b = SmallRules { ..small, settings }.rules()
+
   // The longer allowance takes every call that the shorter one does.
   (strict, lenient) = if a.allowance <= b.allowance { (a, b) } else { (b, a) }
-  var habit = new_habit(strict.rules()), twin = new_habit(lenient.rules())
+  var habit = new_habit(strict), twin = new_habit(lenient)
   for call in calls {
     habit.make(call) catch _ { continue }
     twin.make(call)
 
     var rebuilt = copy habit
-    rebuilt.rebuild(lenient.rules(), habit.tracker.now)
+    rebuilt.rebuild(lenient, habit.tracker.now)
     expect rebuilt.tracker == twin.tracker
-    rebuilt.rebuild(strict.rules(), habit.tracker.now)
+    rebuilt.rebuild(strict, habit.tracker.now)
     expect rebuilt.tracker == habit.tracker
   }
 }
 
 test "recovering gives the tracker that only ever saw the right date" (
-  settings: Settings,
+  small: SmallRules,
   calls: List<Call>,
   elapsed: Few,
   error: Positive,
   reports: List<(Few, Few)>,
 ) {
-  var habit = new_habit(settings.rules())
+  var habit = new_habit(small.rules())
   for call in calls {
     habit.make(call) catch _ { continue }
   }
