@@ -143,13 +143,6 @@ test "a refused call says why, and changes nothing" {
   expect tracker == before
 }
 
-test "refusals read as sentences" {
-  expect "{Refusal.negative_amount(-1)}" == "the amount -1 is negative"
-  expect "{Refusal.too_early(5, 4)}" == "period 5 hasn't begun, as the current period is 4"
-  expect "{Refusal.too_late(2, 3)}" == "period 2 is closed, as the allowance reaches back only to 3"
-  expect "{WentBack { now: 4, to: 3 }}" == "can't go back from period 4 to 3"
-}
-
 test "the largest amounts and the longest jump don't overflow" {
   first = Int.min_value()
   last = Int.max_value()

@@ -1,3 +1,5 @@
+// Withdrawing a change of goal.
+
 import bytes
 import json
 import streaks { Activity, Due, GoalChange, PeriodKind, Rules, Scheduled, Status, TimeOff, Tracker }
