@@ -126,6 +126,14 @@ test "a new tracker shows no skip until the periods before its first have closed
   expect play("########", rules).status().skips == 4
 }
 
+test "a limit of no skips leaves none to cover a miss" {
+  var tracker = play("###", Rules { quota: 20, skip_every: 1, max_skips: 0 })
+  expect tracker.status() is Status { current: 3, skips: 0, .. }
+  expect tracker.status().next_due == Due { period: 3, amount: 20, can_skip: false }
+  tracker.advance(to: 4)
+  expect tracker.status() is Status { current: 0, longest: 3, confirmed_longest: 3, .. }
+}
+
 test "a record that hangs on an open period isn't confirmed" {
   rules = Rules { allowance: 1 }
   expect play("##.#", rules).status() is Status { current: 3, longest: 3, confirmed_longest: 2, .. }

@@ -3,7 +3,7 @@
 
 import bytes
 import json
-import streaks { Activity, Due, GoalChange, PeriodKind, Rules, Scheduled, Status, TimeOff, Tracker }
+import streaks { Activity, Due, GoalChange, Rules, Scheduled, Status, TimeOff, Tracker }
 import ./generated { Few, Revision, SmallRules, Step, longest_pattern, range_ahead }
 import ./helpers { saved_and_read }
 

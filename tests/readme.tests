@@ -102,6 +102,14 @@ test "a new allowance keeps the time off, and may lower the confirmed record" {
   expect lenient.tracker.status() is Status { current: 190, confirmed_longest: 183, .. }
 }
 
+test "a shorter allowance can end the streak, and confirm more of the record" {
+  var habit = new_habit(Rules { quota: 20, allowance: 2 })
+  meet(edit habit, [0, 1, 3])
+  expect habit.tracker.status() is Status { current: 3, longest: 3, confirmed_longest: 1, .. }
+  habit.change_allowance(0)
+  expect habit.tracker.status() is Status { current: 1, longest: 2, confirmed_longest: 2, .. }
+}
+
 test "the log follows a cancellation and a withdrawal that reach the last period there is" {
   last = Int.max_value()
   var habit = new_habit(Rules {})

@@ -1,6 +1,7 @@
-// How refusals are worded.
+// How refusals are worded, and which reason is given when two apply.
 
-import streaks { Refusal, ScheduleRefusal, WentBack }
+import streaks { Activity, Refusal, ScheduleRefusal, Tracker, WentBack }
+import ./helpers { off, twenty }
 
 test "refusals read as sentences" {
   expect "{Refusal.negative_amount(-1)}" == "the amount -1 is negative"
@@ -17,4 +18,11 @@ test "a schedule's refusals read as sentences" {
     == "period 3 has already begun, as the current period is 4"
   expect "{ScheduleRefusal.would_fall_short(0, 25, 30)}"
     == "period 0 is already met, and its total of 25 would fall short of a quota of 30"
+}
+
+test "a negative amount or a backward range is refused as that, whatever its period" {
+  var tracker = Tracker(twenty, now: 0)
+  tracker.advance(to: 3)
+  expect tracker.record(Activity { period: each(0, 9), amount: -1 }) fails :negative_amount(-1)
+  expect tracker.cancel_time_off(off(2, 1)) fails :backward(2, 1)
 }

@@ -2,6 +2,7 @@ import bytes
 import codec
 import json
 import streaks { Activity, Due, GoalChange, Rules, Status, TimeOff, Tracker }
+import ./helpers { off, twenty }
 
 // Users keep this text, so a change that stops it from being read would lose their streaks.
 const saved = `{"rules":{"quota":5,"pattern":["work","work","rest"],"skip_every":2,"allowance":1},`
@@ -141,6 +142,14 @@ test "a save keeps the schedule" {
   expect json.encode(tracker) == with_schedule
   expect json.decode_strict<Tracker>(with_schedule) == tracker
   expect bytes.try_decode<Tracker>(bytes.encode(tracker)) == tracker
+}
+
+test "a misspelled schedule is refused by a strict reader, and dropped by a plain one" {
+  var tracker = Tracker(twenty, now: 0)
+  tracker.book_time_off(off(1, 2))
+  misspelled = json.encode(tracker).replace("schedule", "shedule")
+  expect json.decode_strict<Tracker>(misspelled) fails json.Error { .. }
+  expect json.decode<Tracker>(misspelled).scheduled(1)?.kind == :work
 }
 
 test "saved time off that's closed, backward, out of order or incomplete is refused" {

@@ -1,7 +1,7 @@
 // Booking and canceling time off, and the ways in which rest can leave a shorter streak.
 
-import streaks { Due, Rules, Status, Tracker }
-import ./helpers { goal, having_met, meet, off, weekdays }
+import streaks { Activity, Due, Rules, Status, Tracker }
+import ./helpers { goal, having_met, meet, off, span, twenty, weekdays }
 
 test "a streak carries on across time off" {
   var tracker = having_met([0, 1, 2, 3, 4], weekdays)
@@ -127,4 +127,23 @@ test "time off is forgotten as it closes" {
   var fresh = Tracker(tracker.rules, now: 696)
   fresh.book_time_off(off(695, 697))
   expect tracker == fresh
+}
+
+test "booking off the periods before a new tracker's first lets its skips show" {
+  var tracker = having_met(span(0, 3), Rules { ..twenty, skip_every: 2, allowance: 7 })
+  expect tracker.status() is Status { current: 4, skips: 0, .. }
+  tracker.book_time_off(off(-4, -1))
+  expect tracker.status() is Status { current: 4, skips: 2, .. }
+}
+
+test "time off needs nothing, but is met only by its goal's quota" {
+  var tracker = having_met([0], twenty)
+  tracker.change_goal(goal(from: 1, quota: 30))
+  tracker.book_time_off(off(1, 1))
+  tracker.advance(to: 1)
+  tracker.record(Activity { period: 1, amount: 20 })
+  expect tracker.status() is Status { current: 1, needed: 0, .. }
+  tracker.record(Activity { period: 1, amount: 10 })
+  expect tracker.status().current == 2
+  expect tracker.status().next_due == Due { period: 2, amount: 30, can_skip: false }
 }

@@ -2,7 +2,7 @@
 
 import bytes
 import json
-import streaks { Activity, Due, GoalChange, PeriodKind, Rules, Scheduled, Status, TimeOff, Tracker }
+import streaks { Due, Rules, Scheduled, Status, Tracker }
 import ./helpers { goal, meet, off, span, twenty }
 
 test "a change that was withdrawn doesn't end a later one" {
@@ -76,4 +76,18 @@ test "a change for the last period that there is can be withdrawn from the first
   expect tracker.withdraw_goal_change(from: first) fails :already_begun(_, _)
   tracker.withdraw_goal_change(from: last)
   expect tracker == fresh
+}
+
+test "after a save that has forgotten a goal, a withdrawal falls back on the one that holds" {
+  var tracker = Tracker(twenty, now: 0)
+  for (from, quota) in [(2, 30), (4, 40), (9, 50)] { tracker.change_goal(goal(from, quota)) }
+  tracker.advance(to: 6)
+
+  var back = each(
+    json.decode_strict<Tracker>(json.encode(tracker)),
+    bytes.try_decode<Tracker>(bytes.encode(tracker)) else panic("it reads back"),
+  )
+
+  back.withdraw_goal_change(from: 9)
+  expect back.scheduled(9) == Scheduled { quota: 40, kind: :work }
 }
