@@ -1,4 +1,4 @@
-// The calls that read and change a running tracker's schedule.
+// The public calls that read and change a running tracker's schedule.
 
 part of streaks
 
