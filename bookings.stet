@@ -3,7 +3,7 @@
 
 import bytes { Bytes }
 import json { Json }
-import ./definition { any_covers, covers }
+import ./proofs/definition { any_covers, covers }
 
 // The periods from `first` to `last`, both included.
 pub data TimeOff is Json, Bytes { first: Int, last: Int }

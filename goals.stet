@@ -2,7 +2,7 @@
 
 import bytes { Bytes }
 import json { Json }
-import ./definition { change_in, none_starting }
+import ./proofs/definition { change_in, none_starting }
 import ./rules { PeriodKind, Positive, Rules }
 
 // A quota and a pattern that hold from the period `from` until the next change starts. As in Rules,

@@ -1,20 +1,20 @@
 // The package's promises about whole runs of calls. This file is only here for its proofs, and the
 // package's users can't import it.
 
-import ./definition {
+import ./proofs/definition {
   Plan, ask_alike, blank, count_met, have_same_settings, is_due, is_off, met_by, needed_by, on_met,
   pattern_rests, plan_of, quota_in, rests_in, settled_until, standing_before, total_of, work_count,
 }
-import ./lemmas {
-  closing_is_harmless, idle_stretch, misses_stay_in_the_gap, more_rest_only_holds_the_gap,
-  one_more_met, open_periods_add_alike, open_periods_add_those_met, open_periods_cost_only_the_gap,
-  replays_agree,
+import ./proofs/law_lemmas {
+  closing_is_harmless, misses_stay_in_the_gap, more_rest_only_holds_the_gap, one_more_met,
+  open_periods_add_alike, open_periods_add_those_met, open_periods_cost_only_the_gap,
 }
+import ./proofs/stretch_lemmas { idle_stretch, replays_agree }
+import ./proofs/withdrawal_lemmas { withdrawal_keeps_the_past, withdrawals_commute }
 import ./streaks {
   Activity, GoalChange, Refusal, Rules, ScheduleRefusal, Scheduled, ScheduledKind, Status, TimeOff,
   Tracker, next_due_is_right, same_past, scheduled_is_right, status_is_right,
 }
-import ./withdrawals { withdrawal_keeps_the_past, withdrawals_commute }
 
 pub type Revision = book(TimeOff) | cancel(TimeOff) | change(GoalChange) | withdraw(Int)
 pub type Call = record(Activity) | advance(Int) | revise(Revision)

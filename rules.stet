@@ -1,7 +1,9 @@
 // The settings of a goal, and which periods it asks for activity in.
 
+part proofs/pattern_lemmas
+
 import json { Json }
-import ./definition { pattern_rests, pattern_work }
+import ./proofs/definition { pattern_rests, pattern_work }
 
 pub type Positive = Int where it >= 1
 pub type NonNegative = Int where it >= 0
@@ -72,37 +74,3 @@ fn work_before(pattern: [PeriodKind], period: Int) -> i128 {
 }
 
 fn count_work(kinds: [PeriodKind]) -> Size { kinds.count(kind => kind is :work) }
-
-// The rest of this file proves that counting by whole cycles is the same as counting one by one.
-
-spec fn work_by_cycles(pattern: [PeriodKind], period: Int) -> Int {
-  size = pattern.size
-  if size == 0 { return period }
-
-  period.floor_div(size) * pattern.count(kind => kind is :work)
-    + pattern[..period.floor_mod(size)].count(kind => kind is :work)
-}
-
-proof fn cycles_count_one_period(pattern: [PeriodKind], period: Int) {
-  claim work_by_cycles(pattern, period + 1) - work_by_cycles(pattern, period)
-    == if pattern_rests(pattern, period) { 0 } else { 1 }
-
-  size = pattern.size
-  if size == 0 { return }
-  if period.floor_mod(size) == size - 1 {
-    prove (period + 1).floor_div(size) == period.floor_div(size) + 1
-      and (period + 1).floor_mod(size) == 0
-  }
-}
-
-proof fn cycles_count_work(pattern: [PeriodKind], from: Int, to: Int) {
-  require from <= to
-  claim work_by_cycles(pattern, to) - work_by_cycles(pattern, from)
-    == pattern_work(pattern, from, to)
-  decreases to - from
-
-  if from < to {
-    cycles_count_work(pattern, from, to - 1)
-    cycles_count_one_period(pattern, to - 1)
-  }
-}

@@ -1,9 +1,11 @@
 // What's asked of each period, once time off is laid over its goal.
 
 import ./bookings { Bookings, TimeOff }
-import ./definition { Plan, agree_from, pattern_rests, plan_of, quota_in, rests_in, work_count }
 import ./goals { Goals, Stretch }
-import ./lemmas { one_pattern_stretch }
+import ./proofs/definition {
+  Plan, agree_from, pattern_rests, plan_of, quota_in, rests_in, work_count,
+}
+import ./proofs/stretch_lemmas { one_pattern_stretch }
 import ./rules { PeriodKind, Positive, Rules, is_rest_in, work_between }
 
 internal data Schedule { time_off: Bookings = Bookings(), goals: Goals = Goals() }

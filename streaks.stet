@@ -15,24 +15,24 @@ part log_calls, saving, schedule_calls
 part closing, status_search, totals
 
 // This only proves.
-part follows
+part proofs/follows
 
 import bytes { Bytes }
 import json { Json }
 import ./bookings { Bookings }
-import ./definition {
+import ./goals { Goals }
+import ./proofs/definition {
   Plan, Standing, agree_from, ask_alike, blank, first_short_in, have_same_settings, held, is_due,
   is_off, is_sound, met_by, needed_by, on_many_met, plan_of, quota_in, replay, reported, rests_in,
   standing_before, survives_a_miss, total_of,
 }
-import ./goals { Goals }
-import ./lemmas {
+import ./proofs/stretch_lemmas {
   idle_stretch, open_stretch, plans_replay_alike, quiet_stretch, replay_in_two, replays_agree,
 }
+import ./proofs/withdrawal_lemmas { withdrawal_keeps_the_past, withdrawals_agree }
 import ./rules as settings
 import ./schedule { Schedule }
 import ./tally { Tally, add_counts }
-import ./withdrawals { withdrawal_keeps_the_past, withdrawals_agree }
 
 pub type Rules = settings.Rules
 pub type PeriodKind = settings.PeriodKind

@@ -1,6 +1,6 @@
 // How a streak, its record and its skips change as periods are met or missed.
 
-import ./definition { Standing, held, on_met, on_missed }
+import ./proofs/definition { Standing, held, on_met, on_missed }
 import ./rules { NonNegative, Rules }
 
 internal data Tally {

@@ -1,15 +1,15 @@
 // What a streak is, one period at a time. These definitions are never compiled, and call none of
 // the package's code. The code is proved to agree with them.
 
-import ./rules { PeriodKind, Rules }
-import ./streaks { Activity, GoalChange, TimeOff }
+import ../rules { PeriodKind, Rules }
+import ../streaks { Activity, GoalChange, TimeOff }
 
-internal spec fn pattern_rests(pattern: [PeriodKind], period: Int) -> Bool {
+pub spec fn pattern_rests(pattern: [PeriodKind], period: Int) -> Bool {
   pattern.size > 0 and pattern[period.floor_mod(pattern.size)] == :rest
 }
 
 // How many of the periods in from..to a pattern asks for work in.
-internal spec fn pattern_work(pattern: [PeriodKind], from: Int, to: Int) -> Int {
+pub spec fn pattern_work(pattern: [PeriodKind], from: Int, to: Int) -> Int {
   decreases max(to - from, 0)
 
   if to <= from { return 0 }
@@ -17,43 +17,43 @@ internal spec fn pattern_work(pattern: [PeriodKind], from: Int, to: Int) -> Int 
 }
 
 // The time off in a log, and each booking and cancellation since.
-internal spec type Leave = listed(List<TimeOff>) | booked(Leave, TimeOff) | canceled(Leave, TimeOff)
+pub spec type Leave = listed(List<TimeOff>) | booked(Leave, TimeOff) | canceled(Leave, TimeOff)
 
 // All that has been said about a schedule, in the order that it was said, with nothing forgotten.
-internal spec data Plan { rules: Rules, leave: Leave, changes: List<GoalChange> }
+pub spec data Plan { rules: Rules, leave: Leave, changes: List<GoalChange> }
 
-internal spec fn plan_of(rules: Rules, time_off: [TimeOff], changes: [GoalChange]) -> Plan {
+pub spec fn plan_of(rules: Rules, time_off: [TimeOff], changes: [GoalChange]) -> Plan {
   Plan { rules, leave: :listed(time_off), changes }
 }
 
-internal spec fn Plan.booking(self, range: TimeOff) -> Plan {
+pub spec fn Plan.booking(self, range: TimeOff) -> Plan {
   Plan { ..self, leave: :booked(@leave, range) }
 }
 
-internal spec fn Plan.canceling(self, range: TimeOff) -> Plan {
+pub spec fn Plan.canceling(self, range: TimeOff) -> Plan {
   Plan { ..self, leave: :canceled(@leave, range) }
 }
 
-internal spec fn Plan.changing(self, change: GoalChange) -> Plan {
+pub spec fn Plan.changing(self, change: GoalChange) -> Plan {
   Plan { ..self, changes: @changes + [change] }
 }
 
 // A withdrawal is the one thing that's forgotten: it's as if no change for that period was made.
-internal spec fn Plan.withdrawing(self, from: Int) -> Plan {
+pub spec fn Plan.withdrawing(self, from: Int) -> Plan {
   Plan { ..self, changes: none_starting(@changes, from) }
 }
 
-internal spec fn none_starting(changes: [GoalChange], from: Int) -> [GoalChange] {
+pub spec fn none_starting(changes: [GoalChange], from: Int) -> [GoalChange] {
   changes.filter(change => change.from != from)
 }
 
-internal spec fn covers(range: TimeOff, period: Int) -> Bool { range.first <= period <= range.last }
+pub spec fn covers(range: TimeOff, period: Int) -> Bool { range.first <= period <= range.last }
 
-internal spec fn any_covers(ranges: [TimeOff], period: Int) -> Bool {
+pub spec fn any_covers(ranges: [TimeOff], period: Int) -> Bool {
   any range in ranges { covers(range, period) }
 }
 
-internal spec fn is_off(leave: Leave, period: Int) -> Bool {
+pub spec fn is_off(leave: Leave, period: Int) -> Bool {
   match leave {
     :listed(ranges) => any_covers(ranges, period)
     :booked(before, range) => is_off(before, period) or covers(range, period)
@@ -63,7 +63,7 @@ internal spec fn is_off(leave: Leave, period: Int) -> Bool {
 
 // The change that holds in a period is the last to have started. Of two that started together, it's
 // the later in the list.
-internal spec fn change_in(changes: [GoalChange], period: Int) -> GoalChange? {
+pub spec fn change_in(changes: [GoalChange], period: Int) -> GoalChange? {
   claim if result is some(change) { change.from <= period and changes.has(change) }
   claim every other in changes {
     if other.from <= period { result is some(change) and other.from <= change.from }
@@ -75,7 +75,7 @@ internal spec fn change_in(changes: [GoalChange], period: Int) -> GoalChange? {
   if last.from > period or is_overtaken { earlier } else { last }
 }
 
-internal spec fn quota_in(plan: Plan, period: Int) -> Int {
+pub spec fn quota_in(plan: Plan, period: Int) -> Int {
   opaque
 
   claim result >= 1
@@ -83,27 +83,27 @@ internal spec fn quota_in(plan: Plan, period: Int) -> Int {
   if change_in(plan.changes, period) is some(change) { change.quota } else { plan.rules.quota }
 }
 
-internal spec fn pattern_in(plan: Plan, period: Int) -> [PeriodKind] {
+pub spec fn pattern_in(plan: Plan, period: Int) -> [PeriodKind] {
   if change_in(plan.changes, period) is some(change) { change.pattern } else { plan.rules.pattern }
 }
 
-internal spec fn rests_in(plan: Plan, period: Int) -> Bool {
+pub spec fn rests_in(plan: Plan, period: Int) -> Bool {
   opaque
 
   is_off(plan.leave, period) or pattern_rests(pattern_in(plan, period), period)
 }
 
 // Two plans give a period the same quota, and it's rest in both or in neither.
-internal spec fn ask_alike(a: Plan, b: Plan, period: Int) -> Bool {
+pub spec fn ask_alike(a: Plan, b: Plan, period: Int) -> Bool {
   quota_in(a, period) == quota_in(b, period) and rests_in(a, period) == rests_in(b, period)
 }
 
-internal spec fn have_same_settings(a: Rules, b: Rules) -> Bool {
+pub spec fn have_same_settings(a: Rules, b: Rules) -> Bool {
   a.skip_every == b.skip_every and a.max_skips == b.max_skips and a.allowance == b.allowance
 }
 
 // Two plans differ only before this period.
-internal spec fn agree_from(a: Plan, b: Plan, from: Int) -> Bool {
+pub spec fn agree_from(a: Plan, b: Plan, from: Int) -> Bool {
   opaque
 
   claim if result { a.rules == b.rules }
@@ -120,7 +120,7 @@ internal spec fn agree_from(a: Plan, b: Plan, from: Int) -> Bool {
 }
 
 // How many of the periods in from..to aren't rest periods.
-internal spec fn work_count(plan: Plan, from: Int, to: Int) -> Int {
+pub spec fn work_count(plan: Plan, from: Int, to: Int) -> Int {
   claim 0 <= result <= max(to - from, 0)
   decreases max(to - from, 0)
 
@@ -129,7 +129,7 @@ internal spec fn work_count(plan: Plan, from: Int, to: Int) -> Int {
 }
 
 // How many of the periods in from..to are among those that met the quota.
-internal spec fn count_met(met: [Int], from: Int, to: Int) -> Int {
+pub spec fn count_met(met: [Int], from: Int, to: Int) -> Int {
   claim result >= 0
   decreases max(to - from, 0)
 
@@ -137,19 +137,19 @@ internal spec fn count_met(met: [Int], from: Int, to: Int) -> Int {
   count_met(met, from, to - 1) + if met.has(to - 1) { 1 } else { 0 }
 }
 
-internal spec data Standing { streak: Int, longest: Int, skips: Int, gap: Int }
+pub spec data Standing { streak: Int, longest: Int, skips: Int, gap: Int }
 
-internal spec fn blank() -> Standing { Standing { streak: 0, longest: 0, skips: 0, gap: 0 } }
+pub spec fn blank() -> Standing { Standing { streak: 0, longest: 0, skips: 0, gap: 0 } }
 
 // How many of a standing's skips are in hand. Any others were earned in rest periods with the hand
 // full, and are waiting for the room that paying for the gap will make.
-internal spec fn held(rules: Rules, skips: Int) -> Int {
+pub spec fn held(rules: Rules, skips: Int) -> Int {
   if rules.max_skips is some(most) { min(skips, most) } else { skips }
 }
 
 // A met work period ends the gap, at the cost of a skip for each miss in it, and may then earn a
 // skip. A met rest period leaves as many to spare, but pays for no miss.
-internal spec fn on_met(rules: Rules, before: Standing, is_rest: Bool) -> Standing {
+pub spec fn on_met(rules: Rules, before: Standing, is_rest: Bool) -> Standing {
   streak = before.streak + 1
   left = before.skips - before.gap
   earns = rules.skip_every is some(interval) and streak % interval == 0
@@ -164,7 +164,7 @@ spec fn has_room(rules: Rules, skips: Int) -> Bool {
 
 // Misses widen the gap for as long as the skips in hand cover all of it. After that the streak is
 // over, and only those are kept.
-internal spec fn on_missed(rules: Rules, before: Standing, count: Int) -> Standing {
+pub spec fn on_missed(rules: Rules, before: Standing, count: Int) -> Standing {
   if before.streak > 0 and before.gap + count <= held(rules, before.skips) {
     Standing { ..before, gap: before.gap + count }
   } else {
@@ -173,7 +173,7 @@ internal spec fn on_missed(rules: Rules, before: Standing, count: Int) -> Standi
 }
 
 // The standing after the periods in from..to, of which those in `met` met the quota.
-internal spec fn replay(
+pub spec fn replay(
   plan: Plan,
   start: Standing,
   met: [Int],
@@ -198,7 +198,7 @@ internal spec fn replay(
   }
 }
 
-internal spec fn is_sound(rules: Rules, standing: Standing) -> Bool {
+pub spec fn is_sound(rules: Rules, standing: Standing) -> Bool {
   spare = standing.skips - standing.gap
   0 <= standing.gap <= held(rules, standing.skips)
     and held(rules, spare) == spare
@@ -207,12 +207,7 @@ internal spec fn is_sound(rules: Rules, standing: Standing) -> Bool {
 }
 
 // The standing after some met periods of one kind, with no miss between them.
-internal spec fn on_many_met(
-  rules: Rules,
-  before: Standing,
-  count: Int,
-  is_rest: Bool,
-) -> Standing {
+pub spec fn on_many_met(rules: Rules, before: Standing, count: Int, is_rest: Bool) -> Standing {
   claim result.streak == before.streak + max(count, 0)
   claim result.longest
     == if count <= 0 { before.longest } else { max(before.longest, result.streak) }
@@ -223,12 +218,12 @@ internal spec fn on_many_met(
 }
 
 // All that was done in a period, with no regard to when or in what order it was reported.
-internal spec fn total_of(history: [Activity], period: Int) -> Int {
+pub spec fn total_of(history: [Activity], period: Int) -> Int {
   history.sum(activity => if activity.period == period { activity.amount } else { 0 })
 }
 
 // The periods whose activity adds up to their quotas.
-internal spec fn met_by(plan: Plan, history: [Activity]) -> [Int] {
+pub spec fn met_by(plan: Plan, history: [Activity]) -> [Int] {
   claim every period: Int {
     result.has(period) == (total_of(history, period) >= quota_in(plan, period))
   }
@@ -239,12 +234,12 @@ internal spec fn met_by(plan: Plan, history: [Activity]) -> [Int] {
 }
 
 // The standing after every period before `to`, as it's seen from the period `now`.
-internal spec fn standing_before(plan: Plan, history: [Activity], now: Int, to: Int) -> Standing {
+pub spec fn standing_before(plan: Plan, history: [Activity], now: Int, to: Int) -> Standing {
   replay(plan, blank(), met_by(plan, history), now - plan.rules.allowance, Int.min_value(), to)
 }
 
 // The first work period in from..to that isn't met, or `to` if there's none.
-internal spec fn first_short_in(plan: Plan, met: [Int], from: Int, to: Int) -> Int {
+pub spec fn first_short_in(plan: Plan, met: [Int], from: Int, to: Int) -> Int {
   claim min(from, to) <= result <= to
   claim result == to or not (met.has(result) or rests_in(plan, result))
   claim every period in from..result { met.has(period) or rests_in(plan, period) }
@@ -256,13 +251,13 @@ internal spec fn first_short_in(plan: Plan, met: [Int], from: Int, to: Int) -> I
 
 // Skips are counted only up to here, the first open work period that's short. What comes after it
 // depends on whether it's met in time.
-internal spec fn settled_until(plan: Plan, history: [Activity], now: Int) -> Int {
+pub spec fn settled_until(plan: Plan, history: [Activity], now: Int) -> Int {
   first_open = max(now - plan.rules.allowance, Int.min_value())
   first_short_in(plan, met_by(plan, history), first_open, now + 1)
 }
 
 // What the status says in the period `now`.
-internal spec fn reported(plan: Plan, history: [Activity], now: Int) -> Standing {
+pub spec fn reported(plan: Plan, history: [Activity], now: Int) -> Standing {
   settled = standing_before(plan, history, now, settled_until(plan, history, now))
   Standing {
     ..standing_before(plan, history, now, now + 1),
@@ -272,7 +267,7 @@ internal spec fn reported(plan: Plan, history: [Activity], now: Int) -> Standing
 }
 
 // What a period lacks of the quota, unless it's a rest period.
-internal spec fn needed_by(plan: Plan, history: [Activity], period: Int) -> Int {
+pub spec fn needed_by(plan: Plan, history: [Activity], period: Int) -> Int {
   if rests_in(plan, period) {
     0
   } else {
@@ -282,12 +277,12 @@ internal spec fn needed_by(plan: Plan, history: [Activity], period: Int) -> Int 
 
 // Whether a period still takes activity and needs some. One in the past counts only if a streak
 // leads up to it.
-internal spec fn is_due(plan: Plan, history: [Activity], now: Int, period: Int) -> Bool {
+pub spec fn is_due(plan: Plan, history: [Activity], now: Int, period: Int) -> Bool {
   max(now - plan.rules.allowance, Int.min_value()) <= period <= Int.max_value()
     and needed_by(plan, history, period) > 0
     and (period >= now or standing_before(plan, history, now, period).streak > 0)
 }
 
-internal spec fn survives_a_miss(rules: Rules, standing: Standing) -> Bool {
+pub spec fn survives_a_miss(rules: Rules, standing: Standing) -> Bool {
   on_missed(rules, standing, 1).streak > 0
 }

@@ -1,8 +1,8 @@
 // Why a tracker, which keeps one change for each period and forgets old ones, can withdraw a change
 // just as the definition does from the list of all that were ever made.
 
+import ../streaks { GoalChange }
 import ./definition { Plan, agree_from, ask_alike, change_in, none_starting }
-import ./streaks { GoalChange }
 
 proof fn one_more_change(changes: [GoalChange], last: GoalChange, from: Int) {
   spec kept = none_starting(changes, from)
@@ -10,7 +10,7 @@ proof fn one_more_change(changes: [GoalChange], last: GoalChange, from: Int) {
     == if last.from == from { kept } else { kept + [last] }
 }
 
-internal proof fn withdrawals_commute(changes: [GoalChange], a: Int, b: Int) {
+pub proof fn withdrawals_commute(changes: [GoalChange], a: Int, b: Int) {
   claim none_starting(none_starting(changes, a), b) == none_starting(none_starting(changes, b), a)
   decreases changes.size
 
@@ -68,7 +68,7 @@ proof fn earlier_goal_carries_on(changes: [GoalChange], from: Int, period: Int) 
   }
 }
 
-internal proof fn withdrawal_keeps_the_past(plan: Plan, from: Int) {
+pub proof fn withdrawal_keeps_the_past(plan: Plan, from: Int) {
   claim every period: Int {
     if period < from { ask_alike(plan, plan.withdrawing(from), period) }
   } by {
@@ -77,7 +77,7 @@ internal proof fn withdrawal_keeps_the_past(plan: Plan, from: Int) {
 }
 
 // What a tracker has forgotten makes no difference to the withdrawal of a later change.
-internal proof fn withdrawals_agree(a: Plan, b: Plan, first_open: Int, from: Int) {
+pub proof fn withdrawals_agree(a: Plan, b: Plan, first_open: Int, from: Int) {
   require agree_from(a, b, first_open), first_open < from
   claim agree_from(a.withdrawing(from), b.withdrawing(from), first_open)
 
