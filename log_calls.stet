@@ -79,7 +79,7 @@ fn Tracker.from_log(
     invariant every period, _ in progress { period <= now }
 
     if refusal(activity, Int.min_value(), now) is some(reason) { fail reason }
-    add_progress(edit progress, activity, highest_quota(rules, schedule, now, activity.period))
+    add_progress(edit progress, activity, total_cap(rules, schedule, now, activity.period))
   }
 
   first_open = rules.first_open(now)

@@ -62,9 +62,7 @@ pub Tracker is StandIn {
     // Beyond a full hand, one skip may be waiting for each miss in the gap.
     if max_skips is some(most) and (gap > most or skips - gap > most) { return none }
     if open.any((period, _) => period < first_open or period > now) { return none }
-    if open.any((period, total) => total > highest_quota(rules, schedule, now, period)) {
-      return none
-    }
+    if open.any((period, total) => total > total_cap(rules, schedule, now, period)) { return none }
 
     Tracker { rules, now, closed: Tally { streak, longest, skips, gap }, open, schedule }
   }

@@ -120,7 +120,7 @@ pub type Tracker {
 }
   claim every period, total in @open {
     @now - @rules.allowance <= period <= @now
-      and (period == @now or total <= quota_in(@schedule.plan(@rules), period))
+      and total <= cap_in(@schedule.plan(@rules), @now, period)
   }
   claim if @rules.max_skips is some(most) {
     @closed.gap <= most and @closed.skips - @closed.gap <= most
@@ -159,7 +159,7 @@ pub fn Tracker.record(edit self, activity: Activity) fails Refusal {
   }
 
   if refusal(activity, @first_open(), @now) is some(reason) { fail reason }
-  add_progress(edit @open, activity, highest_quota(@rules, @schedule, @now, activity.period))
+  add_progress(edit @open, activity, total_cap(@rules, @schedule, @now, activity.period))
   prove every plan: Plan, history: List<Activity> {
     if (old self).follows(plan, history) { @follows(plan, history + [activity]) }
   } by {
@@ -183,8 +183,10 @@ pub fn Tracker.advance(edit self, to: Int) fails WentBack {
   first_open = @rules.first_open(to)
   @closed = close_periods(@rules, @schedule, @closed, @open, @first_open(), first_open)
   @open.retain((period, _) => period >= first_open)
-  if edit @open.get(@now) is some(total) {
-    total = min(total, highest_quota(@rules, @schedule, to, @now))
+
+  // The period that's left behind becomes a past one, so its cap falls to its quota.
+  if to > @now and edit @open.get(@now) is some(total) {
+    total = min(total, @schedule.quota(@rules, @now))
   }
 
   @schedule.forget_before(first_open)

@@ -2,20 +2,26 @@
 
 part of streaks
 
-// The total for each period that has activity. A total stops at the highest quota that its period
-// could have, since more would change nothing. So it can't overflow.
+// The total for each period that has activity, up to its `cap_in`.
 type Progress = Map<Int, NonNegative>
 
-fn total_in(progress: Progress, period: Int) -> NonNegative { progress.get(period) else 0 }
+// The current period keeps its whole total, since its quota can still be raised as far as an Int
+// goes. A past period's total stops at its quota, which is fixed, so more would change nothing.
+spec fn cap_in(plan: Plan, now: Int, period: Int) -> Int {
+  if period < now { quota_in(plan, period) } else { Int.max_value() }
+}
 
-// A past period's quota is fixed, but the current one's can still be changed to anything.
-fn highest_quota(rules: Rules, schedule: Schedule, now: Int, period: Int) -> Positive {
+fn total_cap(rules: Rules, schedule: Schedule, now: Int, period: Int) -> Positive {
+  claim result == cap_in(schedule.plan(rules), now, period)
+
   if period < now { schedule.quota(rules, period) } else { Int.max_value() }
 }
 
-fn add_progress(edit progress: Progress, activity: Activity, most: Positive) {
+fn total_in(progress: Progress, period: Int) -> NonNegative { progress.get(period) else 0 }
+
+fn add_progress(edit progress: Progress, activity: Activity, cap: Positive) {
   require activity.amount >= 0
 
   total = total_in(progress, activity.period)
-  progress[activity.period] = total + min(activity.amount, most - total)
+  progress[activity.period] = total + min(activity.amount, cap - total)
 }

@@ -16,8 +16,7 @@ internal spec fn Tracker.plan(self) -> Plan { @schedule.plan(@rules) }
 spec fn sums_up(progress: Progress, plan: Plan, history: [Activity], now: Int, from: Int) -> Bool {
   every period: Int {
     if period >= from {
-      most = if period < now { quota_in(plan, period) } else { Int.max_value() }
-      (progress.get(period) else 0) == min(total_of(history, period), most)
+      (progress.get(period) else 0) == min(total_of(history, period), cap_in(plan, now, period))
     }
   }
 }
