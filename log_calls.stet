@@ -8,15 +8,7 @@ part of streaks
 pub fn Tracker.from_history(take rules: Rules, history: [Activity], now: Int) -> Tracker
     fails Refusal {
   claim fails == history.any(activity => activity.amount < 0 or activity.period > now)
-  claim if fails :negative_amount(amount) {
-    amount < 0 and history.any(activity => activity.amount == amount)
-  }
-
-  claim if fails :too_early(period, current) {
-    period > current == now and history.any(activity => activity.period == period)
-  }
-
-  claim never (fails :too_late(_, _))
+  claim if fails reason { is_fault_in(history, now, reason) }
   claim if succeeds {
     result.follows(plan_of(old rules, [], []), history)
       and result.rules == old rules
@@ -78,7 +70,7 @@ fn Tracker.from_log(
     invariant sums_up(progress, schedule.plan(rules), history[..at], now, from: Int.min_value())
     invariant every period, _ in progress { period <= now }
 
-    if refusal(activity, Int.min_value(), now) is some(reason) { fail reason }
+    refuse_impossible(activity, now)
     add_progress(edit progress, activity, total_cap(rules, schedule, now, activity.period))
   }
 
@@ -89,12 +81,13 @@ fn Tracker.from_log(
   schedule.forget_before(first_open)
   prove agree_from(schedule.plan(rules), whole, first_open)
   prove every period, total in progress {
-    first_open <= period <= now and (period == now or total <= quota_in(whole, period))
+    first_open <= period <= now and total <= cap_in(whole, now, period)
   }
 
   Tracker { rules, now, closed, open: progress, schedule }
 }
 
+// The reason is true of some activity in the log. Nothing in a log is too late.
 spec fn is_fault_in(history: [Activity], now: Int, reason: Refusal) -> Bool {
   match reason {
     :negative_amount(amount) => amount < 0 and history.any(activity => activity.amount == amount)

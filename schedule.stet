@@ -22,6 +22,8 @@ internal fn Schedule.is_rest(self, rules: Rules, period: Int) -> Bool {
   @time_off.has(period) or is_rest_in(@goals.stretch_from(rules, period).pattern, period)
 }
 
+// Time off is given as a stretch with this pattern. Counting work periods and searching for a short
+// one then pass over a whole booking at once, as over any other rest, with no case for time off.
 const all_rest: List<PeriodKind> = [:rest]
 
 // The stretch from this period to wherever the schedule next changes.

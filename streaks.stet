@@ -158,7 +158,9 @@ pub fn Tracker.record(edit self, activity: Activity) fails Refusal {
     if succeeds and (old self).follows(plan, history) { @follows(plan, history + [activity]) }
   }
 
-  if refusal(activity, @first_open(), @now) is some(reason) { fail reason }
+  refuse_impossible(activity, @now)
+  if activity.period < @first_open() { fail :too_late(activity.period, @first_open()) }
+
   add_progress(edit @open, activity, total_cap(@rules, @schedule, @now, activity.period))
   prove every plan: Plan, history: List<Activity> {
     if (old self).follows(plan, history) { @follows(plan, history + [activity]) }
@@ -274,9 +276,8 @@ fn Tracker.shortfall(self, period: Int) -> NonNegative {
   if @is_rest(period) { 0 } else { max(@quota(period) - total_in(@open, period), 0) }
 }
 
-fn refusal(activity: Activity, first_open: Int, now: Int) -> Refusal? {
-  if activity.amount < 0 { return :negative_amount(activity.amount) }
-  if activity.period > now { return :too_early(activity.period, now) }
-  if activity.period < first_open { return :too_late(activity.period, first_open) }
-  none
+// No such activity can have been done, so it's refused in a log too.
+fn refuse_impossible(activity: Activity, now: Int) fails Refusal {
+  if activity.amount < 0 { fail :negative_amount(activity.amount) }
+  if activity.period > now { fail :too_early(activity.period, now) }
 }
