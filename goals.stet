@@ -55,7 +55,7 @@ internal fn Goals.from_sorted(take changes: List<GoalChange>) -> Goals? {
   Goals { changes }
 }
 
-// The stretch from this period to the next change. The rules hold before the first.
+// The stretch from this period to the next change. The starting goal holds before the first.
 internal fn Goals.stretch_from(self, rules: Rules, period: Int) -> Stretch {
   claim result.last >= period
   claim every later in period..=result.last {

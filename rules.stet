@@ -1,4 +1,4 @@
-// The settings of a goal, and which periods it asks for activity in.
+// The rules that a tracker starts with, and which periods a pattern asks for activity in.
 
 part proofs/pattern_lemmas
 
@@ -11,11 +11,14 @@ pub type NonNegative = Int where it >= 0
 // A work period has to meet the quota. A rest period may, but doesn't have to.
 pub type PeriodKind = work | rest
 
+// The quota and the pattern are the starting goal, which holds until the first change of goal. The
+// other three are the settings, which hold for every period.
 pub data Rules is Json {
-  // The total amount that a period needs.
+  // The total amount that a period needs under the starting goal.
   quota: Positive = 1,
 
-  // Repeats in both directions, with its first item at period 0. If it's empty, there's no rest.
+  // The starting goal's work and rest. It repeats in both directions, with its first item at period
+  // 0. If it's empty, it has no rest.
   pattern: List<PeriodKind> = [],
 
   // A skip is earned whenever the streak reaches a multiple of this. With none, no skip is earned.
@@ -37,7 +40,8 @@ internal fn Rules.first_open(self, now: Int) -> Int {
   now.checked_sub(@allowance) else Int.min_value()
 }
 
-// Whether the pattern rests in a period. `Tracker.scheduled` also knows of time off and new goals.
+// Whether the starting pattern rests in a period. `Tracker.scheduled` also knows of time off and
+// new goals.
 pub fn Rules.is_rest(self, period: Int) -> Bool {
   claim result == pattern_rests(@pattern, period)
 

@@ -31,7 +31,7 @@ fn Tracker.first_short(self, from: Int) -> Int? {
 
     // A stretch that has work is short within one round of its pattern after the last met period.
     stretch = @schedule.stretch_from(@rules, next)
-    if settings.has_work(stretch.pattern) {
+    if has_work(stretch.pattern) {
       for period in next..=stretch.last {
         if @shortfall(period) > 0 { return period }
       }

@@ -30,14 +30,14 @@ import ./proofs/stretch_lemmas {
   idle_stretch, open_stretch, plans_replay_alike, quiet_stretch, replay_in_two, replays_agree,
 }
 import ./proofs/withdrawal_lemmas { withdrawal_keeps_the_past, withdrawals_agree }
-import ./rules as settings
+import ./rules { has_work }
 import ./schedule { Schedule }
 import ./tally { Tally, add_counts }
 
-pub type Rules = settings.Rules
-pub type PeriodKind = settings.PeriodKind
-pub type Positive = settings.Positive
-pub type NonNegative = settings.NonNegative
+pub type Rules = rules.Rules
+pub type PeriodKind = rules.PeriodKind
+pub type Positive = rules.Positive
+pub type NonNegative = rules.NonNegative
 
 // An amount that was done in a period. The amounts for one period add up.
 pub data Activity is Json, Bytes { period: Int, amount: Int = 1 }
@@ -211,6 +211,7 @@ pub fn Tracker.advance(edit self, to: Int) fails WentBack {
   }
 }
 
+// The streak, the record, the skips and what's needed next.
 pub fn Tracker.status(self) -> Status {
   spec hoped = @standing_at(@now + 1)
   spec kept = @standing_at(first_short_in(@plan(), @met(), @first_open(), @now + 1))
@@ -235,7 +236,7 @@ pub fn Tracker.status(self) -> Status {
   // With no closed streak, the period that holds up the skips may come before the one that's due.
   settled = @walk_from(@first_open())
   at_stake = @first_at_stake()
-  due = if at_stake == @first_open() { settled } else { @walk_from(at_stake) }
+  walk_to_due = if at_stake == @first_open() { settled } else { @walk_from(at_stake) }
   current = add_counts(@closed.streak, @met_through(@now))
 
   proof open_stretch(@plan(), @closed.standing(), @met(), @first_open(), @now + 1)
@@ -248,8 +249,8 @@ pub fn Tracker.status(self) -> Status {
     skips: settled.tally.skips_in_hand(@rules),
     gap: settled.tally.gap,
     needed: @shortfall(@now),
-    next_due: if due.short is some(period) {
-      Due { period, amount: @shortfall(period), can_skip: due.tally.can_skip(@rules, 1) }
+    next_due: if walk_to_due.short is some(period) {
+      Due { period, amount: @shortfall(period), can_skip: walk_to_due.tally.can_skip(@rules, 1) }
     } else {
       none
     },

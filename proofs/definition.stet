@@ -19,7 +19,8 @@ pub spec fn pattern_work(pattern: [PeriodKind], from: Int, to: Int) -> Int {
 // The time off in a log, and each booking and cancellation since.
 pub spec type Leave = listed(List<TimeOff>) | booked(Leave, TimeOff) | canceled(Leave, TimeOff)
 
-// All that has been said about a schedule, in the order that it was said, with nothing forgotten.
+// All that has been said about a schedule, in the order that it was said. Unlike a tracker, it
+// keeps what concerns closed periods. Only a withdrawal takes anything out of it.
 pub spec data Plan { rules: Rules, leave: Leave, changes: List<GoalChange> }
 
 pub spec fn plan_of(rules: Rules, time_off: [TimeOff], changes: [GoalChange]) -> Plan {
@@ -38,7 +39,7 @@ pub spec fn Plan.changing(self, change: GoalChange) -> Plan {
   Plan { ..self, changes: @changes + [change] }
 }
 
-// A withdrawal is the one thing that's forgotten: it's as if no change for that period was made.
+// After a withdrawal, it's as if no change for that period had been made.
 pub spec fn Plan.withdrawing(self, from: Int) -> Plan {
   Plan { ..self, changes: none_starting(@changes, from) }
 }
@@ -98,6 +99,7 @@ pub spec fn ask_alike(a: Plan, b: Plan, period: Int) -> Bool {
   quota_in(a, period) == quota_in(b, period) and rests_in(a, period) == rests_in(b, period)
 }
 
+// The settings are the rules other than the starting goal.
 pub spec fn have_same_settings(a: Rules, b: Rules) -> Bool {
   a.skip_every == b.skip_every and a.max_skips == b.max_skips and a.allowance == b.allowance
 }
