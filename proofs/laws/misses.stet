@@ -5,7 +5,7 @@ part of proved
 // As a period goes by, the streak and the skips can suffer only if a work period closes short. Then
 // skips go only on a whole gap, and they're all kept if the streak ends, as it must once the gap
 // outgrows them. A longer jump gives the same status as its single periods do, by
-// `late_is_as_good_as_timely`.
+// `same_calendar_gives_same_status`.
 pub fn a_miss_costs_only_a_whole_gap(run: Run) -> ProofOnly<Bool> {
   claim result
 
@@ -87,7 +87,7 @@ pub fn the_skips_cover_every_miss(run: Run, from: Int) -> ProofOnly<Bool> {
 // `next_due` can be relied on. With no more activity and no change to the schedule, the streak is
 // whole for as long as the due period is open, and it's still whole when that closes if, and only
 // if, `can_skip` said so.
-pub fn a_day_off_goes_as_promised(run: Run, to: Int) -> ProofOnly<Bool> {
+pub fn a_miss_goes_as_can_skip_says(run: Run, to: Int) -> ProofOnly<Bool> {
   claim result
 
   Run { tracker, taken, .. } = run

@@ -42,7 +42,7 @@ pub fn withdrawn_is_as_if_never_made(start: Run, from: Int, calls: [Call]) -> Pr
   a = withdrawn.tracker.status()
   b = unmade.tracker.status()
 
-  _ = late_is_as_good_as_timely(withdrawn, unmade)
+  _ = same_calendar_gives_same_status(withdrawn, unmade)
   proof scheduled_is_right(withdrawn.tracker, withdrawn.plan, withdrawn.taken)
   proof scheduled_is_right(unmade.tracker, unmade.plan, unmade.taken)
   proof_only(a == b and are_alike_before(withdrawn.tracker, unmade.tracker, Int.max_value() + 1))
