@@ -22,8 +22,9 @@ part proofs/laws/withdrawing
 part proofs/run, proofs/law_terms, proofs/twin_runs
 
 import ./proofs/definition {
-  Plan, ask_alike, blank, count_met, have_same_settings, is_due, is_off, met_by, needed_by, on_met,
-  pattern_rests, plan_of, quota_in, rests_in, settled_until, standing_before, total_of, work_count,
+  Plan, ask_alike, blank, count_met, first_open_at, have_same_settings, is_due, is_off, met_by,
+  needed_by, on_met, pattern_rests, plan_of, quota_in, rests_in, settled_until, standing_before,
+  total_of, work_count,
 }
 import ./proofs/law_lemmas {
   closing_is_harmless, misses_stay_in_the_gap, more_rest_only_holds_the_gap, one_more_met,

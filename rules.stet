@@ -3,7 +3,7 @@
 part proofs/pattern_lemmas
 
 import json { Json }
-import ./proofs/definition { pattern_rests, pattern_work }
+import ./proofs/definition { first_open_at, pattern_rests, pattern_work }
 
 pub type Positive = Int where it >= 1
 pub type NonNegative = Int where it >= 0
@@ -34,7 +34,7 @@ pub data Rules is Json {
 
 // The earliest period that's still open, when the current one is `now`.
 internal fn Rules.first_open(self, now: Int) -> Int {
-  claim result == max(now - @allowance, Int.min_value())
+  claim result == first_open_at(self, now)
 
   // If the allowance reaches back past the first period that there is, they're all open.
   now.checked_sub(@allowance) else Int.min_value()

@@ -22,9 +22,9 @@ import json { Json }
 import ./bookings { Bookings }
 import ./goals { Goals }
 import ./proofs/definition {
-  Plan, Standing, agree_from, ask_alike, blank, first_short_in, have_same_settings, held, is_due,
-  is_off, is_sound, met_by, needed_by, on_many_met, plan_of, quota_in, replay, reported, rests_in,
-  standing_before, survives_a_miss, total_of,
+  Plan, Standing, agree_from, ask_alike, blank, first_open_at, first_short_in, have_same_settings,
+  held, is_due, is_off, is_sound, met_by, needed_by, on_many_met, plan_of, quota_in, replay,
+  reported, rests_in, standing_before, survives_a_miss, total_of,
 }
 import ./proofs/stretch_lemmas {
   idle_stretch, open_stretch, plans_replay_alike, quiet_stretch, replay_in_two, replays_agree,

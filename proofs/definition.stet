@@ -174,6 +174,12 @@ pub spec fn on_missed(rules: Rules, before: Standing, count: Int) -> Standing {
   }
 }
 
+// The earliest period that's open when the current one is `now`. It stops at the lowest Int, since
+// there's no period before that.
+pub spec fn first_open_at(rules: Rules, now: Int) -> Int {
+  max(now - rules.allowance, Int.min_value())
+}
+
 // The standing after the periods in from..to, of which those in `met` met the quota.
 pub spec fn replay(
   plan: Plan,
@@ -237,7 +243,7 @@ pub spec fn met_by(plan: Plan, history: [Activity]) -> [Int] {
 
 // The standing after every period before `to`, as it's seen from the period `now`.
 pub spec fn standing_before(plan: Plan, history: [Activity], now: Int, to: Int) -> Standing {
-  replay(plan, blank(), met_by(plan, history), now - plan.rules.allowance, Int.min_value(), to)
+  replay(plan, blank(), met_by(plan, history), first_open_at(plan.rules, now), Int.min_value(), to)
 }
 
 // The first work period in from..to that isn't met, or `to` if there's none.
@@ -254,7 +260,7 @@ pub spec fn first_short_in(plan: Plan, met: [Int], from: Int, to: Int) -> Int {
 // Skips are counted only up to here, the first open work period that's short. What comes after it
 // depends on whether it's met in time.
 pub spec fn settled_until(plan: Plan, history: [Activity], now: Int) -> Int {
-  first_open = max(now - plan.rules.allowance, Int.min_value())
+  first_open = first_open_at(plan.rules, now)
   first_short_in(plan, met_by(plan, history), first_open, now + 1)
 }
 
@@ -280,7 +286,7 @@ pub spec fn needed_by(plan: Plan, history: [Activity], period: Int) -> Int {
 // Whether a period still takes activity and needs some. One in the past counts only if a streak
 // leads up to it.
 pub spec fn is_due(plan: Plan, history: [Activity], now: Int, period: Int) -> Bool {
-  max(now - plan.rules.allowance, Int.min_value()) <= period <= Int.max_value()
+  first_open_at(plan.rules, now) <= period <= Int.max_value()
     and needed_by(plan, history, period) > 0
     and (period >= now or standing_before(plan, history, now, period).streak > 0)
 }

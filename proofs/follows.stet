@@ -69,41 +69,32 @@ proof fn totals_carry_on(
 ) {
   require sums_up(progress, plan, history, then, from: middle), agree_from(kept, plan, middle)
   require then <= now and middle <= to <= Int.max_value() + 1
-  require Int.min_value() <= middle <= max(then - plan.rules.allowance, Int.min_value())
+  require Int.min_value() <= middle <= first_open_at(plan.rules, then)
 
   spec start = standing_before(plan, history, then, middle)
-  spec first_open = max(now - plan.rules.allowance, Int.min_value())
+  spec first_open = first_open_at(plan.rules, now)
   claim standing_before(plan, history, now, to)
     == replay(kept, start, met_in(progress, kept), first_open, middle, to)
 
   met = met_by(plan, history)
 
   // Cut the replay at `middle`.
-  replay_in_two(plan, blank(), met, now - plan.rules.allowance, Int.min_value(), middle, to)
+  replay_in_two(plan, blank(), met, first_open, Int.min_value(), middle, to)
 
   // The periods before the cut were already closed `then`, so they look the same `now`.
   replays_agree(
     plan,
     blank(),
     met,
-    then - plan.rules.allowance,
+    first_open_at(plan.rules, then),
     met,
-    now - plan.rules.allowance,
+    first_open,
     Int.min_value(),
     middle,
   )
 
   // After the cut, the totals say which periods were met just as the history does.
-  replays_agree(
-    plan,
-    start,
-    met,
-    now - plan.rules.allowance,
-    met_in(progress, kept),
-    first_open,
-    middle,
-    to,
-  )
+  replays_agree(plan, start, met, first_open, met_in(progress, kept), first_open, middle, to)
   plans_replay_alike(kept, plan, start, met_in(progress, kept), first_open, middle, to)
 }
 
@@ -124,10 +115,10 @@ internal proof fn same_past(
 
   claim standing_before(a, a_history, now, to) == standing_before(b, b_history, now, to)
 
-  edge = now - a.rules.allowance
+  first_open = first_open_at(a.rules, now)
   met = met_by(b, b_history)
-  replays_agree(a, blank(), met_by(a, a_history), edge, met, edge, Int.min_value(), to)
-  plans_replay_alike(a, b, blank(), met, edge, Int.min_value(), to)
+  replays_agree(a, blank(), met_by(a, a_history), first_open, met, first_open, Int.min_value(), to)
+  plans_replay_alike(a, b, blank(), met, first_open, Int.min_value(), to)
 }
 
 // A tracker keeps up with a change of plan that leaves the closed periods, and every past period's
@@ -159,11 +150,11 @@ internal proof fn status_is_right(tracker: Tracker, plan: Plan, history: [Activi
   claim if tracker.status() returns status {
     status.standing() == reported(plan, history, now)
       and status.confirmed_longest
-        == standing_before(plan, history, now, now - plan.rules.allowance).longest
+        == standing_before(plan, history, now, first_open_at(plan.rules, now)).longest
   }
 
   claim every period: Int {
-    if period < now - plan.rules.allowance {
+    if period < first_open_at(plan.rules, now) {
       tracker.needed_in(period) is none
     } else {
       tracker.needed_in(period) is some(amount) and amount == needed_by(plan, history, period)
@@ -181,7 +172,7 @@ internal proof fn status_is_right(tracker: Tracker, plan: Plan, history: [Activi
 internal proof fn scheduled_is_right(tracker: Tracker, plan: Plan, history: [Activity]) {
   require tracker.follows(plan, history)
   claim every period: Int {
-    (tracker.scheduled(period) is none) == (period < tracker.now - plan.rules.allowance)
+    (tracker.scheduled(period) is none) == (period < first_open_at(plan.rules, tracker.now))
   }
 
   claim every period: Int {

@@ -17,7 +17,7 @@ spec fn paid_for_whole_gap(before: Status, after: Status, misses: Int) -> Bool {
 
 // An open work period is met, and none before it is short. So the gap before it can't grow.
 spec fn has_gap_ended(plan: Plan, history: [Activity], now: Int) -> Bool {
-  first_open = max(now - plan.rules.allowance, Int.min_value())
+  first_open = first_open_at(plan.rules, now)
   any last in first_open..=now {
     not rests_in(plan, last)
       and every period in first_open..=last { needed_by(plan, history, period) == 0 }

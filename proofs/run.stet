@@ -123,7 +123,7 @@ spec fn plan_after(plan: Plan, revision: Revision) -> Plan {
 spec fn Run.takes(self, revision: Revision) -> Bool {
   now = @tracker.now
   match revision {
-    :book(range) => now - @plan.rules.allowance <= range.first <= range.last
+    :book(range) => first_open_at(@plan.rules, now) <= range.first <= range.last
     :cancel(range) => now < range.first <= range.last
     :change(change) => now < change.from
       or (now == change.from and not (quota_in(@plan, now) <= total_of(@taken, now) < change.quota))

@@ -16,13 +16,16 @@ pub fn a_miss_costs_only_a_whole_gap(run: Run) -> ProofOnly<Bool> {
   later.advance(to) catch _ { return proof_only(false) }
   before = tracker.status()
   after = later.status()
-  spec closing = tracker.now - plan.rules.allowance
-  spec is_miss = closing >= Int.min_value() and needed_by(plan, taken, closing) > 0
+  spec first_open = first_open_at(plan.rules, tracker.now)
+  spec first_open_later = first_open_at(plan.rules, to)
+
+  // The first open period closes, unless the allowance reaches back past the lowest Int.
+  spec is_miss = first_open < first_open_later and needed_by(plan, taken, first_open) > 0
   spec is_safe = if not is_miss {
     after.standing() == before.standing()
   } else if before.gap + 1 > before.skips {
     // Only the open periods are left in the streak.
-    after.current == count_met(met_by(plan, taken), closing + 1, to + 1)
+    after.current == count_met(met_by(plan, taken), first_open_later, to + 1)
       and after.skips >= before.skips
       and after.gap == 0
   } else if after.skips < before.skips {
@@ -38,18 +41,36 @@ pub fn a_miss_costs_only_a_whole_gap(run: Run) -> ProofOnly<Bool> {
     dawn = Int.min_value()
     settled = settled_until(plan, taken, tracker.now)
     settled_later = settled_until(plan, taken, to)
-    idle_stretch(plan, blank(), met, closing, dawn, to, to + 1)
+    idle_stretch(plan, blank(), met, first_open, dawn, to, to + 1)
     if is_miss {
       // The skips were counted up to the period that closes, and now carry on from its miss.
-      prove settled == closing
-      replays_agree(plan, blank(), met, closing, met, closing + 1, dawn, closing)
-      open_periods_add_alike(plan, met, closing, closing + 1, dawn, closing + 1, to + 1)
-      open_periods_cost_only_the_gap(plan, met, closing + 1, dawn, closing + 1, settled_later)
-      open_periods_add_those_met(plan, met, closing + 1, dawn, closing + 1, closing + 1, to + 1)
+      prove settled == first_open
+      replays_agree(plan, blank(), met, first_open, met, first_open_later, dawn, first_open)
+      open_periods_add_alike(
+        plan,
+        met,
+        first_open,
+        first_open_later,
+        dawn,
+        first_open_later,
+        to + 1,
+      )
+      open_periods_cost_only_the_gap(
+        plan, met, first_open_later, dawn, first_open_later, settled_later,
+      )
+      open_periods_add_those_met(
+        plan,
+        met,
+        first_open_later,
+        dawn,
+        first_open_later,
+        first_open_later,
+        to + 1,
+      )
     } else {
-      replays_agree(plan, blank(), met, closing, met, closing + 1, dawn, to + 1)
-      replays_agree(plan, blank(), met, closing, met, closing + 1, dawn, settled_later)
-      idle_stretch(plan, blank(), met, closing, dawn, settled, settled_later)
+      replays_agree(plan, blank(), met, first_open, met, first_open_later, dawn, to + 1)
+      replays_agree(plan, blank(), met, first_open, met, first_open_later, dawn, settled_later)
+      idle_stretch(plan, blank(), met, first_open, dawn, settled, settled_later)
     }
   }
 
@@ -76,9 +97,9 @@ pub fn the_skips_cover_every_miss(run: Run, from: Int) -> ProofOnly<Bool> {
 
   proof status_is_right(tracker, plan, taken)
   prove if is_unpaid { is_covered } by {
-    edge = now - plan.rules.allowance
-    misses_stay_in_the_gap(plan, met, edge, Int.min_value(), from, to)
-    open_periods_add_those_met(plan, met, edge, Int.min_value(), from, to, now + 1)
+    first_open = first_open_at(plan.rules, now)
+    misses_stay_in_the_gap(plan, met, first_open, Int.min_value(), from, to)
+    open_periods_add_those_met(plan, met, first_open, Int.min_value(), from, to, now + 1)
   }
 
   proof_only(if is_unpaid { is_covered } else { true })
@@ -97,10 +118,10 @@ pub fn a_miss_goes_as_can_skip_says(run: Run, to: Int) -> ProofOnly<Bool> {
   var later = copy tracker
   later.advance(to) catch _ { return proof_only(to < tracker.now) }
   after = later.status()
-  spec first_open = to - plan.rules.allowance
-  spec is_kept = if first_open <= due.period {
+  spec first_open_later = first_open_at(plan.rules, to)
+  spec is_kept = if first_open_later <= due.period {
     after.current == before.current
-  } else if first_open == due.period + 1 {
+  } else if first_open_later == due.period + 1 {
     due.can_skip == (before.current > 0 and after.current == before.current)
   } else {
     true
@@ -109,23 +130,31 @@ pub fn a_miss_goes_as_can_skip_says(run: Run, to: Int) -> ProofOnly<Bool> {
   proof status_is_right(tracker, plan, taken)
   proof status_is_right(later, plan, taken)
   proof next_due_is_right(tracker, plan, taken)
-  prove if first_open <= due.period + 1 { is_kept } by {
+  prove if first_open_later <= due.period + 1 { is_kept } by {
     met = met_by(plan, taken)
-    edge = tracker.now - plan.rules.allowance
+    first_open = first_open_at(plan.rules, tracker.now)
     dawn = Int.min_value()
-    idle_stretch(plan, blank(), met, edge, dawn, tracker.now + 1, to + 1)
+    idle_stretch(plan, blank(), met, first_open, dawn, tracker.now + 1, to + 1)
 
     // Nothing before the due period is due, so those periods close with no effect.
     prove every period in dawn..due.period { not is_due(plan, taken, tracker.now, period) }
-    if first_open <= due.period {
-      closing_is_harmless(plan, met, edge, first_open, dawn, to + 1)
+    if first_open_later <= due.period {
+      closing_is_harmless(plan, met, first_open, first_open_later, dawn, to + 1)
     } else {
-      closing_is_harmless(plan, met, edge, first_open, dawn, due.period)
-      open_periods_add_alike(plan, met, edge, first_open, dawn, first_open, to + 1)
+      closing_is_harmless(plan, met, first_open, first_open_later, dawn, due.period)
+      open_periods_add_alike(
+        plan,
+        met,
+        first_open,
+        first_open_later,
+        dawn,
+        first_open_later,
+        to + 1,
+      )
       if due.period >= tracker.now {
-        idle_stretch(plan, blank(), met, edge, dawn, due.period, to + 1)
+        idle_stretch(plan, blank(), met, first_open, dawn, due.period, to + 1)
       } else {
-        open_periods_cost_only_the_gap(plan, met, edge, dawn, due.period, to + 1)
+        open_periods_cost_only_the_gap(plan, met, first_open, dawn, due.period, to + 1)
       }
     }
   }

@@ -13,8 +13,9 @@ pub fn waiting_is_safe(run: Run, to: Int) -> ProofOnly<Bool> {
   later.advance(to) catch _ { return proof_only(to < tracker.now) }
   before = tracker.status()
   after = later.status()
-  spec edge = tracker.now - plan.rules.allowance
-  spec is_nothing_missed = every period in tracker.first_open()..to - plan.rules.allowance {
+  spec first_open = first_open_at(plan.rules, tracker.now)
+  spec first_open_later = first_open_at(plan.rules, to)
+  spec is_nothing_missed = every period in first_open..first_open_later {
     needed_by(plan, taken, period) == 0
   }
 
@@ -22,8 +23,8 @@ pub fn waiting_is_safe(run: Run, to: Int) -> ProofOnly<Bool> {
   proof status_is_right(later, plan, taken)
   prove if is_nothing_missed { after.standing() == before.standing() } by {
     met = met_by(plan, taken)
-    replays_agree(plan, blank(), met, edge, met, to - plan.rules.allowance, Int.min_value(), to + 1)
-    idle_stretch(plan, blank(), met, edge, Int.min_value(), tracker.now + 1, to + 1)
+    replays_agree(plan, blank(), met, first_open, met, first_open_later, Int.min_value(), to + 1)
+    idle_stretch(plan, blank(), met, first_open, Int.min_value(), tracker.now + 1, to + 1)
 
     // The skips are counted as far as before, or further only by periods with no activity.
     settled = settled_until(plan, taken, tracker.now)
@@ -32,13 +33,13 @@ pub fn waiting_is_safe(run: Run, to: Int) -> ProofOnly<Bool> {
       plan,
       blank(),
       met,
-      edge,
+      first_open,
       met,
-      to - plan.rules.allowance,
+      first_open_later,
       Int.min_value(),
       settled_later,
     )
-    idle_stretch(plan, blank(), met, edge, Int.min_value(), settled, settled_later)
+    idle_stretch(plan, blank(), met, first_open, Int.min_value(), settled, settled_later)
   }
 
   proof_only(if is_nothing_missed { after.standing() == before.standing() } else { true })
@@ -99,7 +100,7 @@ pub fn reporting_is_safe(run: Run, activity: Activity) -> ProofOnly<Bool> {
   prove is_safe by {
     met = met_by(plan, taken)
     more = met_by(plan, history)
-    edge = now - plan.rules.allowance
+    first_open = first_open_at(plan.rules, now)
     dawn = Int.min_value()
     settled = settled_until(plan, taken, now)
     settled_later = settled_until(plan, history, now)
@@ -110,15 +111,15 @@ pub fn reporting_is_safe(run: Run, activity: Activity) -> ProofOnly<Bool> {
 
     if met.has(activity.period) or not more.has(activity.period) {
       prove settled_later == settled
-      replays_agree(plan, blank(), met, edge, more, edge, dawn, now + 1)
-      replays_agree(plan, blank(), met, edge, more, edge, dawn, settled)
+      replays_agree(plan, blank(), met, first_open, more, first_open, dawn, now + 1)
+      replays_agree(plan, blank(), met, first_open, more, first_open, dawn, settled)
     } else {
       // The period is newly met. It can only release the gap's skips if it was the first short one.
-      one_more_met(plan, met, more, activity.period, edge, dawn, now + 1)
-      open_periods_cost_only_the_gap(plan, met, edge, dawn, settled, now + 1)
+      one_more_met(plan, met, more, activity.period, first_open, dawn, now + 1)
+      open_periods_cost_only_the_gap(plan, met, first_open, dawn, settled, now + 1)
       if activity.period < settled {
         prove settled_later == settled
-        one_more_met(plan, met, more, activity.period, edge, dawn, settled)
+        one_more_met(plan, met, more, activity.period, first_open, dawn, settled)
       } else {
         prove if activity.period > settled {
           settled_later == settled
@@ -126,8 +127,8 @@ pub fn reporting_is_safe(run: Run, activity: Activity) -> ProofOnly<Bool> {
           settled_later > settled
         }
 
-        replays_agree(plan, blank(), met, edge, more, edge, dawn, settled)
-        open_periods_cost_only_the_gap(plan, more, edge, dawn, settled, settled_later)
+        replays_agree(plan, blank(), met, first_open, more, first_open, dawn, settled)
+        open_periods_cost_only_the_gap(plan, more, first_open, dawn, settled, settled_later)
       }
     }
   }

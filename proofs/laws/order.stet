@@ -29,7 +29,7 @@ pub fn same_calendar_gives_same_status(run: Run, other: Run) -> ProofOnly<Bool> 
     prove settled == settled_until(run.plan, run.taken, now)
     same_past(run.plan, run.taken, other.plan, other.taken, now, settled)
     same_past(run.plan, run.taken, other.plan, other.taken, now, now + 1)
-    same_past(run.plan, run.taken, other.plan, other.taken, now, now - rules.allowance)
+    same_past(run.plan, run.taken, other.plan, other.taken, now, first_open_at(rules, now))
 
     // What's due in either run is due in the other, so they pick the same first one.
     if status.next_due is some(due) {

@@ -31,18 +31,19 @@ pub fn revising_is_safe(run: Run, revision: Revision) -> ProofOnly<Bool> {
   proof status_is_right(run.tracker, run.plan, run.taken)
   proof status_is_right(later.tracker, later.plan, run.taken)
   prove is_safe by {
+    was_met = met_by(run.plan, run.taken)
     met = met_by(later.plan, run.taken)
-    edge = now - run.tracker.rules.allowance
+    first_open = first_open_at(run.tracker.rules, now)
     dawn = Int.min_value()
     settled = settled_until(run.plan, run.taken, now)
     settled_later = settled_until(later.plan, run.taken, now)
     if revision is :book(_) {
-      replays_agree(run.plan, blank(), met_by(run.plan, run.taken), edge, met, edge, dawn, settled)
-      replays_agree(run.plan, blank(), met_by(run.plan, run.taken), edge, met, edge, dawn, now + 1)
-      more_rest_only_holds_the_gap(run.plan, later.plan, met, edge, dawn, settled)
-      more_rest_only_holds_the_gap(run.plan, later.plan, met, edge, dawn, now + 1)
-      open_periods_cost_only_the_gap(later.plan, met, edge, dawn, settled, settled_later)
-      open_periods_cost_only_the_gap(later.plan, met, edge, dawn, settled, now + 1)
+      replays_agree(run.plan, blank(), was_met, first_open, met, first_open, dawn, settled)
+      replays_agree(run.plan, blank(), was_met, first_open, met, first_open, dawn, now + 1)
+      more_rest_only_holds_the_gap(run.plan, later.plan, met, first_open, dawn, settled)
+      more_rest_only_holds_the_gap(run.plan, later.plan, met, first_open, dawn, now + 1)
+      open_periods_cost_only_the_gap(later.plan, met, first_open, dawn, settled, settled_later)
+      open_periods_cost_only_the_gap(later.plan, met, first_open, dawn, settled, now + 1)
     } else if is_from_today {
       // Nothing differs before today, so the skips are counted as far as before, or as far as
       // today.
@@ -51,7 +52,7 @@ pub fn revising_is_safe(run: Run, revision: Revision) -> ProofOnly<Bool> {
       same_past(run.plan, run.taken, later.plan, run.taken, now, now)
       past = standing_before(run.plan, run.taken, now, now)
       prove standing_before(run.plan, run.taken, now, now + 1)
-        == if met_by(run.plan, run.taken).has(now) {
+        == if was_met.has(now) {
           on_met(run.plan.rules, past, rests_in(run.plan, now))
         } else {
           past
