@@ -154,6 +154,7 @@ pub fn a_miss_goes_as_can_skip_says(run: Run, to: Int) -> ProofOnly<Bool> {
       if due.period >= tracker.now {
         idle_stretch(plan, blank(), met, first_open, dawn, due.period, to + 1)
       } else {
+        // The streak that leads up to a past due period is still part of the current one.
         open_periods_cost_only_the_gap(plan, met, first_open, dawn, due.period, to + 1)
       }
     }

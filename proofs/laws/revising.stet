@@ -38,6 +38,7 @@ pub fn revising_is_safe(run: Run, revision: Revision) -> ProofOnly<Bool> {
     settled = settled_until(run.plan, run.taken, now)
     settled_later = settled_until(later.plan, run.taken, now)
     if revision is :book(_) {
+      // A booking changes no quota, so the same periods are met.
       replays_agree(run.plan, blank(), was_met, first_open, met, first_open, dawn, settled)
       replays_agree(run.plan, blank(), was_met, first_open, met, first_open, dawn, now + 1)
       more_rest_only_holds_the_gap(run.plan, later.plan, met, first_open, dawn, settled)
